@@ -1,0 +1,19 @@
+# Notes
+
+## Open questions
+- **May other steps run between the members of a chain?** SPEC.md says both "intact" and "keep their internal order". We take the second as the rule, so they may. Steps that have to run back to back can be given as one step.
+- **May chains share a step?** SPEC.md doesn't rule it out, so they may, and all of them are kept. Finding the best order is NP-hard then, so the reserve is exact for the order that's returned, but another order may need less.
+- **Is what a step leaves used a part of its need?** We take it to be. If a step leaves more used than its need, the reserve covers the larger amount.
+
+## Rules that always hold
+1. If I start with the reported reserve, I never run short, either during a step or after it.
+2. With any smaller reserve, that order runs short.
+3. Each of my steps is in the order exactly once.
+4. Each of my chains keeps its order.
+5. If I give no chains, no other order needs a smaller reserve.
+6. The levels are the ones that I'll really see, and the tightest step has nothing to spare.
+
+## Other rules
+- The same input always gives the same plan. With no chains, steps that are equally good to run next stay in the order that they were given.
+- Names are compared byte for byte, and any text is a name.
+- A chain with one step, or none, holds nothing back, and a chain may be given twice.
