@@ -1,0 +1,90 @@
+// Works out what a given order of steps needs.
+
+import ./problem { Problem }
+import ./stock { Step, is_enough, level_after }
+
+// An order of steps, and what happens to the stock if it starts at `reserve`.
+pub data Plan {
+  order: List<Step>,
+  // The level after each step of `order`.
+  levels: List<Int>,
+  // The least that this order can start with.
+  reserve: Int,
+  // The position in `order` of the first step that has nothing to spare, or none if it's empty.
+  tightest: Size?,
+}
+
+// Reports on the steps in the order that they're given.
+pub fn measure(order: [Step]) -> Plan fails Problem {
+  claim if succeeds { result.order == order and result.is_accurate() }
+  claim every reserve: Int {
+    if is_enough(order, reserve) and levels_fit(order, reserve) { succeeds }
+  }
+
+  (wide_reserve, tightest) = deepest_dip(order)
+  if wide_reserve > Int.max_value() { fail :too_large }
+  reserve = Int(wide_reserve)
+
+  var levels = List<Int>(), level = reserve
+  for at, step in order {
+    invariant level == level_after(order[..at], reserve) and levels.size == at
+    invariant every done in 0..at { levels[done] == level_after(order[..done + 1], reserve) }
+
+    level = level.checked_add(step.change) else fail :too_large
+    levels.push(level)
+  }
+
+  Plan { order, levels, reserve, tightest }
+}
+
+// How far below its start the level goes, and the first step that takes it there.
+fn deepest_dip(order: [Step]) -> (i128, Size?) {
+  claim is_enough(order, result.0)
+  claim match result.1 {
+    some(at) => is_first_short(order, result.0 - 1, at)
+    none => order.is_empty() and result.0 == 0
+  }
+
+  var deepest: i128 = 0, tightest: Size? = none, gained: i128 = 0
+  for at, step in order {
+    invariant gained == level_after(order[..at], 0)
+    invariant deepest >= 0
+    invariant every done in 0..at { order[done].fits(level_after(order[..done], deepest)) }
+    invariant match tightest {
+      some(found) => is_first_short(order, deepest - 1, found)
+      none => at == 0 and deepest == 0
+    }
+
+    dip = max(i128(step.need), -i128(step.change)) - gained
+    if tightest is none or dip > deepest { (deepest, tightest) = (dip, at) }
+    gained += step.change
+  }
+
+  (deepest, tightest)
+}
+
+// Whether a plan's reserve, levels and tightest step are right for its order.
+pub spec fn Plan.is_accurate(self) -> Bool {
+  is_enough(@order, @reserve)
+    and (every less: Int {
+      if less < @reserve { not is_enough(@order, less) }
+    })
+    and @levels.size == @order.size
+    and (every at, level in @levels { level == level_after(@order[..at + 1], @reserve) })
+    and match @tightest {
+      some(at) => is_first_short(@order, @reserve - 1, at)
+      none => @order.is_empty()
+    }
+}
+
+// Whether the step at this position is the first to run short, starting from the reserve.
+spec fn is_first_short(order: [Step], reserve: Int, at: Int) -> Bool {
+  0 <= at < order.size
+    and not order[at].fits(level_after(order[..at], reserve))
+    and every done in 0..at { order[done].fits(level_after(order[..done], reserve)) }
+}
+
+// Whether no level is too large for an Int.
+spec fn levels_fit(order: [Step], reserve: Int) -> Bool {
+  every at in 0..order.size { level_after(order[..at + 1], reserve) <= Int.max_value() }
+}

@@ -1,0 +1,43 @@
+// A slow, plain reading of SPEC.md, which calls none of the package's code.
+
+import headroom { Need, Plan, Step }
+
+// The amounts are small, so that generated steps often tie.
+pub type SmallNeed = Int where 0 <= it <= 12
+pub type SmallChange = Int where -9 <= it <= 9
+pub data Amounts { need: SmallNeed, change: SmallChange }
+
+pub fn step(name: Str, need: Need, change: Int) -> Step { Step { name, need, change } }
+
+// Makes steps that are named by their positions.
+pub fn numbered(amounts: [Amounts]) -> List<Step> {
+  List.filled_by(amounts.size, at => step("{at}", amounts[at].need, amounts[at].change))
+}
+
+// Runs the steps, and returns the position of the first that takes the level below zero.
+pub fn first_short(order: [Step], reserve: Int) -> Int? {
+  var level = reserve
+  for at, next in order {
+    if level < next.need { return at }
+    level += next.change
+    if level < 0 { return at }
+  }
+
+  none
+}
+
+pub fn expect_accurate(plan: Plan) {
+  expect first_short(plan.order, plan.reserve) is none
+  if plan.tightest is some(at) {
+    expect first_short(plan.order, plan.reserve - 1) == at
+  } else {
+    expect plan.order.is_empty() and plan.reserve == 0
+  }
+
+  expect plan.levels.size == plan.order.size
+  var level = plan.reserve
+  for at, next in plan.order {
+    level += next.change
+    expect plan.levels[at] == level
+  }
+}
