@@ -4,6 +4,7 @@
 pub module
 
 import ./src/report
+import ./src/block { Block }
 import ./src/problem
 import ./src/stock
 
@@ -11,6 +12,15 @@ pub type Need = stock.Need
 pub type Step = stock.Step
 pub type Plan = report.Plan
 pub type Problem = problem.Problem
+
+// Finds the order of the steps that needs the smallest reserve, and reports on it.
+pub fn plan(steps: [Step]) -> Plan fails Problem {
+  claim if succeeds { is_permutation(result.order, steps) and result.is_accurate() }
+
+  var order = copy steps
+  order.sort_with((a, b) => Block.of(a).rank().is_before(Block.of(b).rank()))
+  report.measure(order)
+}
 
 // Reports on the steps in the order that they're given, without moving any.
 pub fn measure(order: [Step]) -> Plan fails Problem {

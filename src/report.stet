@@ -1,7 +1,7 @@
 // Works out what a given order of steps needs.
 
 import ./problem { Problem }
-import ./stock { Step, is_enough, level_after }
+import ./stock { Step, demand_of, is_enough, level_after }
 
 // An order of steps, and what happens to the stock if it starts at `reserve`.
 pub data Plan {
@@ -55,7 +55,7 @@ fn deepest_dip(order: [Step]) -> (i128, Size?) {
       none => at == 0 and deepest == 0
     }
 
-    dip = max(i128(step.need), -i128(step.change)) - gained
+    dip = demand_of(step) - gained
     if tightest is none or dip > deepest { (deepest, tightest) = (dip, at) }
     gained += step.change
   }

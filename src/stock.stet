@@ -6,6 +6,9 @@ pub type Need = Int where it >= 0
 // leaves the level `change` higher than it found it, so a negative change leaves some stock used.
 pub data Step { name: Text, need: Need, change: Int }
 
+// The lowest level that a step can start at.
+pub fn demand_of(step: Step) -> i128 { max(i128(step.need), -i128(step.change)) }
+
 // The level once these steps have run, starting from the reserve.
 pub spec fn level_after(steps: [Step], reserve: Int) -> Int {
   reserve + steps.sum(step => step.change)

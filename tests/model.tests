@@ -41,3 +41,34 @@ pub fn expect_accurate(plan: Plan) {
     expect plan.levels[at] == level
   }
 }
+
+// Finds the smallest reserve of any order, by trying each next step from every set of finished
+// ones. A set has a bit for each step.
+pub fn smallest_reserve(steps: [Step]) -> Int {
+  var best = List<Int?>.filled(1 << steps.size, none)
+  best[0] = 0
+  for done in 0..best.size {
+    so_far = best[done] else continue
+    var gained = 0
+    for at, next in steps {
+      if has_bit(done, at) { gained += next.change }
+    }
+
+    for at, next in steps {
+      if has_bit(done, at) { continue }
+      reserve = max(so_far, max(next.need - gained, -(gained + next.change)))
+      after = done | (1 << at)
+      best[after] = min(best[after] else reserve, reserve)
+    }
+  }
+
+  best[best.size - 1] else panic("the steps have an order")
+}
+
+fn has_bit(set: Int, at: Int) -> Bool { ((set >> at) & 1) == 1 }
+
+pub fn names(steps: [Step]) -> List<Text> { steps.map(each => each.name) }
+
+pub fn expect_same_steps(order: [Step], steps: [Step]) {
+  expect order.sorted_by(each => each.name) == steps.sorted_by(each => each.name)
+}

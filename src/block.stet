@@ -1,0 +1,28 @@
+// The rule for which of two pieces of work should run first.
+
+import ./stock { Step, demand_of }
+
+// One step, or several that run back to back. `demand` is the lowest level that they can start at.
+// The amounts are wide because a block can add up to more than an Int, even in a plan that doesn't.
+pub data Block { demand: i128, change: i128 }
+
+// If two neighboring blocks are free to swap, running the lower rank first never needs more
+// reserve.
+pub data Rank { drains: Bool, key: i128 }
+
+pub fn Rank.is_before(self, other: Rank) -> Bool {
+  if @drains == other.drains { @key < other.key } else { other.drains }
+}
+
+pub fn Block.of(step: Step) -> Block { Block { demand: demand_of(step), change: step.change } }
+
+// Helpful blocks go first, from the easiest to start, since each raises the level for the next.
+// Those that drain the stock follow, from the one that gives back most of its demand, since the
+// later ones can use that again.
+pub fn Block.rank(self) -> Rank {
+  if @change >= 0 {
+    Rank { drains: false, key: @demand }
+  } else {
+    Rank { drains: true, key: -(@demand + @change) }
+  }
+}
