@@ -5,6 +5,7 @@ pub module
 
 import ./src/report
 import ./src/block { Block }
+import ./src/exchange
 import ./src/problem
 import ./src/stock
 
@@ -17,8 +18,28 @@ pub type Problem = problem.Problem
 pub fn plan(steps: [Step]) -> Plan fails Problem {
   claim if succeeds { is_permutation(result.order, steps) and result.is_accurate() }
 
+  // No other order needs a smaller reserve.
+  claim every other: List<Step> {
+    every reserve: Int {
+      if succeeds and is_permutation(other, steps) and stock.is_enough(other, reserve) {
+        result.reserve <= reserve
+      }
+    }
+  }
+
   var order = copy steps
   order.sort_with((a, b) => Block.of(a).rank().is_before(Block.of(b).rank()))
+  prove exchange.is_by_rank(order)
+  prove every other: List<Step> {
+    every reserve: Int {
+      if is_permutation(other, steps) and stock.is_enough(other, reserve) {
+        stock.is_enough(order, reserve)
+      }
+    }
+  } by {
+    exchange.by_rank_is_best(order, other, reserve)
+  }
+
   report.measure(order)
 }
 
