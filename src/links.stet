@@ -1,0 +1,109 @@
+// Turns chains of names into links between steps, which are numbered by their place in the input.
+
+import ./problem { Problem }
+import ./stock { Step }
+
+// For each step, the steps that some chain has just before it, and just after it.
+pub type Links { pub readonly before: List<List<Size>>, pub readonly after: List<List<Size>> }
+  claim @before.size == @after.size
+  claim every step in 0..@before.size {
+    every earlier in @before[step] { earlier < @after.size and @after[earlier].has(step) }
+  }
+  claim every step in 0..@after.size {
+    every later in @after[step] { later < @before.size }
+  }
+
+pub fn Links.of(steps: [Step], chains: [List<Text>]) -> Links fails Problem {
+  claim succeeds == names_are_valid(steps, chains)
+  claim if fails { fails :duplicate_name(_) or fails :unknown_step(_) }
+  claim if succeeds { result.matches(steps, chains) }
+
+  numbers = number_names(steps)
+  var links = Links { before: List.filled(steps.size, []), after: List.filled(steps.size, []) }
+  for done, chain in chains {
+    invariant links.matches(steps, chains[..done]) and names_are_valid(steps, chains[..done])
+
+    var previous: Size? = none
+    for at, name in chain {
+      invariant links.before.size == steps.size
+      invariant every seen in chain[..at] { has_name(steps, seen) }
+      invariant match previous {
+        some(earlier) => at > 0 and earlier < steps.size and steps[earlier].name == chain[at - 1]
+        none => at == 0
+      }
+
+      invariant every b in 0..steps.size {
+        every a in 0..steps.size {
+          links.before[b].has(a)
+            == (any_links(chains[..done], steps[a].name, steps[b].name)
+              or has_link(chain[..at], steps[a].name, steps[b].name))
+        }
+      }
+
+      step = numbers.get(name) else fail :unknown_step(name)
+      if previous is some(earlier) { links.add(earlier, step) }
+      previous = step
+    }
+  }
+
+  links
+}
+
+fn Links.add(edit self, earlier: Size, later: Size) {
+  require earlier < @before.size, later < @before.size
+  claim @before == (old @before).with_item_at(later, (old @before)[later] + [earlier])
+
+  @before[later].push(earlier)
+  @after[earlier].push(later)
+}
+
+fn number_names(steps: [Step]) -> Map<Text, Size> fails Problem {
+  claim succeeds == steps.all_distinct(step => step.name)
+  claim if fails { fails :duplicate_name(_) }
+  claim if succeeds {
+    every at, step in steps { result.get(step.name) == at }
+  }
+
+  claim if succeeds {
+    every name, at in result { at < steps.size and steps[at].name == name }
+  }
+
+  var numbers = Map<Text, Size>()
+  for at, step in steps {
+    invariant every done in 0..at { numbers.get(steps[done].name) == done }
+    invariant every name, done in numbers { done < at and steps[done].name == name }
+
+    if numbers.put(step.name, at) is not none { fail :duplicate_name(step.name) }
+  }
+
+  numbers
+}
+
+// Whether each step has a name of its own, and the chains have only those names.
+pub spec fn names_are_valid(steps: [Step], chains: [List<Text>]) -> Bool {
+  steps.all_distinct(step => step.name) and every chain in chains {
+    every name in chain { has_name(steps, name) }
+  }
+}
+
+spec fn has_name(steps: [Step], name: Text) -> Bool {
+  any step in steps { step.name == name }
+}
+
+// Whether some chain has one name just before the other.
+pub spec fn any_links(chains: [List<Text>], earlier: Text, later: Text) -> Bool {
+  any chain in chains { has_link(chain, earlier, later) }
+}
+
+spec fn has_link(chain: [Text], earlier: Text, later: Text) -> Bool {
+  any at in 1..chain.size { chain[at - 1] == earlier and chain[at] == later }
+}
+
+// Whether these are all of the chains' links, and no others.
+pub spec fn Links.matches(self, steps: [Step], chains: [List<Text>]) -> Bool {
+  @before.size == steps.size and every later in 0..steps.size {
+    every earlier in 0..steps.size {
+      @before[later].has(earlier) == any_links(chains, steps[earlier].name, steps[later].name)
+    }
+  }
+}
