@@ -10,7 +10,7 @@ pub type Links { pub readonly before: List<List<Size>>, pub readonly after: List
     every earlier in @before[step] { earlier < @after.size and @after[earlier].has(step) }
   }
   claim every step in 0..@after.size {
-    every later in @after[step] { later < @before.size }
+    every later in @after[step] { later < @before.size and @before[later].has(step) }
   }
 
 pub fn Links.of(steps: [Step], chains: [List<Text>]) -> Links fails Problem {
@@ -106,4 +106,8 @@ pub spec fn Links.matches(self, steps: [Step], chains: [List<Text>]) -> Bool {
       @before[later].has(earlier) == any_links(chains, steps[earlier].name, steps[later].name)
     }
   }
+}
+
+pub spec fn Links.is_empty(self) -> Bool {
+  every step in 0..@before.size { @before[step].is_empty() and @after[step].is_empty() }
 }

@@ -1,0 +1,117 @@
+// Orders steps by always running the best one that no chain holds back.
+
+import ./block { Rank }
+import ./links { Links }
+
+data Candidate { rank: Rank, step: Size }
+
+fn goes_first(a: Candidate, b: Candidate) -> Bool {
+  if a.rank == b.rank { a.step < b.step } else { a.rank.is_before(b.rank) }
+}
+
+// Returns the steps' numbers in an order that keeps the links, whatever the ranks are. It leaves
+// out any step that's on a cycle or behind one.
+pub fn best_first(links: Links, ranks: [Rank]) -> List<Size> {
+  require ranks.size == links.before.size
+  claim keeps_links(result, links)
+  claim every step in 0..ranks.size { result.has(step) or is_held_back(step, links, result) }
+  claim if links.is_empty() { goes_by_rank(result, ranks) }
+
+  var order = List<Size>(), has_run = List.filled(ranks.size, false)
+  var candidates =
+    Heap.of(List.filled_by(ranks.size, step => Candidate { rank: ranks[step], step }), goes_first)
+
+  // For each step, how many of those before it are known to have run, so that none is looked at
+  // twice.
+  var cleared = List<Size>.filled(ranks.size, 0)
+  while not candidates.is_empty() {
+    invariant has_run.size == ranks.size and cleared.size == ranks.size
+    invariant keeps_links(order, links)
+    invariant every step in 0..ranks.size { has_run[step] == order.has(step) }
+    invariant every step in 0..ranks.size {
+      cleared[step] <= links.before[step].size
+        and every at in 0..cleared[step] { has_run[links.before[step][at]] }
+    }
+
+    invariant is_heap(candidates.items(), goes_first)
+    invariant every next in candidates.items() {
+      next.step < ranks.size and next.rank == ranks[next.step]
+    }
+
+    invariant every step in 0..ranks.size {
+      has_run[step]
+        or candidates.items().has(Candidate { rank: ranks[step], step })
+        or is_held_back(step, links, order)
+    }
+
+    invariant if links.is_empty() { goes_by_rank(order, ranks) }
+    invariant if links.is_empty() {
+      every step in order {
+        every next in candidates.items() { not next.rank.is_before(ranks[step]) }
+      }
+    }
+
+    decreases (has_run.count(done => not done), candidates.size)
+
+    best = candidates.pop(goes_first) else break
+    if has_run[best.step] { continue }
+    before = links.before[best.step]
+    if before[cleared[best.step]..].find_where(earlier => not has_run[earlier]) is some(skipped) {
+      cleared[best.step] += skipped
+      continue  // It's a candidate again once that step has run.
+    }
+
+    prove every step in 0..ranks.size {
+      if is_held_back(step, links, order) {
+        is_held_back(step, links, order + [best.step]) or links.after[best.step].has(step)
+      }
+    }
+
+    order.push(best.step)
+    has_run[best.step] = true
+    offer(edit candidates, links.after[best.step], ranks)
+    prove every step in links.after[best.step] {
+      candidates.items().has(Candidate { rank: ranks[step], step })
+    }
+  }
+
+  order
+}
+
+fn offer(edit candidates: Heap<Candidate>, steps: [Size], ranks: [Rank]) {
+  proved require every step in steps { step < ranks.size }
+  proved require is_heap(candidates.items(), goes_first)
+  claim is_heap(candidates.items(), goes_first)
+  claim is_permutation(
+    candidates.items(),
+    (old candidates).items() + steps.map(step => Candidate { rank: ranks[step], step }),
+  )
+
+  for at, step in steps {
+    invariant is_heap(candidates.items(), goes_first)
+    invariant is_permutation(
+      candidates.items(),
+      (old candidates).items()
+        + steps[..at].map(done => Candidate { rank: ranks[done], step: done }),
+    )
+
+    candidates.push(Candidate { rank: ranks[step], step }, goes_first)
+  }
+}
+
+// Whether no step is here twice, and each comes after all the steps that are linked before it.
+pub spec fn keeps_links(order: [Size], links: Links) -> Bool {
+  order.all_distinct(step => step) and every at, step in order {
+    step < links.before.size and every earlier in links.before[step] { order[..at].has(earlier) }
+  }
+}
+
+pub spec fn is_held_back(step: Int, links: Links, done: [Size]) -> Bool {
+  0 <= step < links.before.size and any earlier in links.before[step] { not done.has(earlier) }
+}
+
+pub spec fn goes_by_rank(order: [Size], ranks: [Rank]) -> Bool {
+  (every step in order { step < ranks.size }) and every later in 0..order.size {
+    every earlier in 0..later { not ranks[order[later]].is_before(ranks[order[earlier]]) }
+  }
+}
