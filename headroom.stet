@@ -6,34 +6,70 @@ pub module
 import ./src/report
 import ./src/block { Block }
 import ./src/exchange
+import ./src/links { Links, keeps_chains, names_are_valid }
+import ./src/naming
 import ./src/problem
-import ./src/stock
+import ./src/schedule
+import ./src/stock { is_enough }
 
 pub type Need = stock.Need
 pub type Step = stock.Step
 pub type Plan = report.Plan
 pub type Problem = problem.Problem
 
-// Finds the order of the steps that needs the smallest reserve, and reports on it.
-pub fn plan(steps: [Step]) -> Plan fails Problem {
-  claim if succeeds { is_permutation(result.order, steps) and result.is_accurate() }
+// Orders the steps so that they need a small reserve, and reports on that order. Each chain is the
+// names of some steps that have to run in that order, though other steps may run between them.
+pub fn plan(steps: [Step], chains: [List<Text>] = []) -> Plan fails Problem {
+  // Each step runs once, and each chain keeps its order.
+  claim if succeeds {
+    is_permutation(result.order, steps) and keeps_chains(result.order, chains)
+  }
 
-  // No other order needs a smaller reserve.
+  // The reserve is just enough for the order, and the levels and the tightest step are right.
+  claim if succeeds { result.is_accurate() }
+
+  // With no chains, no other order needs a smaller reserve.
   claim every other: List<Step> {
     every reserve: Int {
-      if succeeds and is_permutation(other, steps) and stock.is_enough(other, reserve) {
+      if succeeds
+          and chains.is_empty()
+          and is_permutation(other, steps)
+          and is_enough(other, reserve) {
         result.reserve <= reserve
       }
     }
   }
 
-  var order = copy steps
-  order.sort_with((a, b) => Block.of(a).rank().is_before(Block.of(b).rank()))
-  prove exchange.is_by_rank(order)
+  // Names are refused exactly when one is repeated or unknown.
+  claim (fails :duplicate_name(_) or fails :unknown_step(_)) == not names_are_valid(steps, chains)
+
+  // A cycle is only reported if no order keeps the chains.
+  claim every other: List<Step> {
+    if fails :cycle(_) and is_permutation(other, steps) { not keeps_chains(other, chains) }
+  }
+
+  links = Links.of(steps, chains)
+  numbers = schedule.best_first(links, steps.map(step => Block.of(step).rank()))
+  if numbers.size < steps.size {
+    prove every other: List<Step> {
+      if is_permutation(other, steps) and keeps_chains(other, chains) { numbers.size >= steps.size }
+    } by {
+      naming.nothing_is_left_out(numbers, steps, chains, links, other)
+    }
+
+    cycle = links.find_cycle() else panic("only a cycle can hold a step back for good")
+    fail :cycle(cycle.map(number => steps[number].name))
+  }
+
+  order = numbers.map(number => steps[number])
+  proof naming.has_every_step(order, numbers, steps)
+  proof naming.chains_are_kept(order, numbers, steps, chains, links)
+  prove if chains.is_empty() { links.is_empty() }
+  prove if chains.is_empty() { exchange.is_by_rank(order) }
   prove every other: List<Step> {
     every reserve: Int {
-      if is_permutation(other, steps) and stock.is_enough(other, reserve) {
-        stock.is_enough(order, reserve)
+      if chains.is_empty() and is_permutation(other, steps) and is_enough(other, reserve) {
+        is_enough(order, reserve)
       }
     }
   } by {

@@ -1,5 +1,6 @@
 // Turns chains of names into links between steps, which are numbered by their place in the input.
 
+import graph
 import ./problem { Problem }
 import ./stock { Step }
 
@@ -57,6 +58,13 @@ fn Links.add(edit self, earlier: Size, later: Size) {
   @after[earlier].push(later)
 }
 
+// Finds steps of which each is linked before the next, and the last before the first.
+pub fn Links.find_cycle(self) -> List<u32>? {
+  following = graph.Graph.of(@after, (edit edges, steps) => for step in steps { edges.add(step) })
+  _ = following.reverse_toposort() catch cycle { return cycle.nodes }
+  none
+}
+
 fn number_names(steps: [Step]) -> Map<Text, Size> fails Problem {
   claim succeeds == steps.all_distinct(step => step.name)
   claim if fails { fails :duplicate_name(_) }
@@ -90,8 +98,17 @@ spec fn has_name(steps: [Step], name: Text) -> Bool {
   any step in steps { step.name == name }
 }
 
+// Whether each step comes after any that a chain has just before it.
+pub spec fn keeps_chains(order: [Step], chains: [List<Text>]) -> Bool {
+  every a in 0..order.size {
+    every b in 0..order.size {
+      if any_links(chains, order[a].name, order[b].name) { a < b }
+    }
+  }
+}
+
 // Whether some chain has one name just before the other.
-pub spec fn any_links(chains: [List<Text>], earlier: Text, later: Text) -> Bool {
+spec fn any_links(chains: [List<Text>], earlier: Text, later: Text) -> Bool {
   any chain in chains { has_link(chain, earlier, later) }
 }
 

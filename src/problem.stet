@@ -4,6 +4,8 @@ pub type Problem =
   | duplicate_name(Text)
   // A chain has this name, and no step does.
   | unknown_step(Text)
+  // The chains put each of these steps before the next, and the last before the first.
+  | cycle(List<Text>)
   // The reserve or a level doesn't fit in an Int.
   | too_large
 
@@ -12,6 +14,7 @@ pub Problem is Shown {
     match self {
       :duplicate_name(name) => "two steps are named \"{name}\""
       :unknown_step(name) => "a chain has \"{name}\", which isn't a step"
+      :cycle(names) => "the chains form a cycle: {(names + names.first_items(1)).join(" -> ")}"
       :too_large => "the reserve or a level is too large for an Int"
     }
   }

@@ -17,6 +17,7 @@ pub data Plan {
 // Reports on the steps in the order that they're given.
 pub fn measure(order: [Step]) -> Plan fails Problem {
   claim if succeeds { result.order == order and result.is_accurate() }
+  claim if fails { fails :too_large }
   claim every reserve: Int {
     if is_enough(order, reserve) and levels_fit(order, reserve) { succeeds }
   }

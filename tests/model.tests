@@ -72,3 +72,11 @@ pub fn names(steps: [Step]) -> List<Text> { steps.map(each => each.name) }
 pub fn expect_same_steps(order: [Step], steps: [Step]) {
   expect order.sorted_by(each => each.name) == steps.sorted_by(each => each.name)
 }
+
+pub fn expect_valid(plan: Plan, steps: [Step], chains: [List<Text>]) {
+  expect_accurate(plan)
+  expect_same_steps(plan.order, steps)
+  for chain in chains {
+    expect names(plan.order).filter(name => chain.has(name)) == chain
+  }
+}

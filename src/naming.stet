@@ -1,0 +1,102 @@
+// The proofs that carry what's known of a schedule, which has numbers and links, over to the
+// caller's steps and chains.
+
+import ./links { Links, keeps_chains }
+import ./schedule { is_held_back, keeps_links }
+import ./stock { Step }
+
+// Whether `order` is the steps that have these numbers.
+spec fn is_numbered(order: [Step], numbers: [Size], steps: [Step]) -> Bool {
+  order.size == numbers.size
+    and every at, number in numbers { number < steps.size and order[at] == steps[number] }
+}
+
+pub proof fn has_every_step(order: [Step], numbers: [Size], steps: [Step]) {
+  require is_numbered(order, numbers, steps), numbers.all_distinct(number => number)
+  require numbers.size >= steps.size
+  claim is_permutation(order, steps)
+
+  pigeonhole_in_range(numbers, number => number, 0, steps.size)
+  if steps.first() is some(spare) {
+    spec given = numbers.map(number => Int(number))
+    spec all = range_list(0, steps.size)
+    prove every number in given + all {
+      given.count_of(number) == 1 and all.count_of(number) == 1
+    } by {
+      appears_once(given, number)
+      prove all[number] == number
+      appears_once(all, number)
+    }
+
+    permutation_map(given, all, number => steps.get(number) else spare)
+    prove order == given.map(number => steps.get(number) else spare)
+    prove steps == all.map(number => steps.get(number) else spare)
+  }
+}
+
+proof fn appears_once(numbers: [Int], number: Int) {
+  require numbers.all_distinct(each => each)
+  claim numbers.count_of(number) == if numbers.has(number) { 1 } else { 0 }
+
+  if numbers.size > 0 { appears_once(numbers[..numbers.size - 1], number) }
+}
+
+pub proof fn chains_are_kept(
+  order: [Step],
+  numbers: [Size],
+  steps: [Step],
+  chains: [List<Text>],
+  links: Links,
+) {
+  require is_numbered(order, numbers, steps),
+    links.matches(steps, chains),
+    keeps_links(numbers, links)
+  claim keeps_chains(order, chains)
+}
+
+// A schedule only leaves steps out if no order keeps the chains.
+pub proof fn nothing_is_left_out(
+  numbers: [Size],
+  steps: [Step],
+  chains: [List<Text>],
+  links: Links,
+  valid: [Step],
+) {
+  require links.matches(steps, chains), is_permutation(valid, steps), keeps_chains(valid, chains)
+  require every step in 0..steps.size { numbers.has(step) or is_held_back(step, links, numbers) }
+  claim numbers.size >= steps.size
+
+  prove every step in 0..steps.size { numbers.has(step) } by {
+    prove valid.has(steps[step])
+    if valid.find(steps[step]) is some(at) {
+      is_reached(numbers, steps, chains, links, valid, step, at)
+    }
+  }
+
+  pigeonhole(range_list(0, steps.size), step => step, numbers.map(number => Int(number)))
+}
+
+// Whatever holds a step back is earlier in the valid order, so by induction it has run.
+proof fn is_reached(
+  numbers: [Size],
+  steps: [Step],
+  chains: [List<Text>],
+  links: Links,
+  valid: [Step],
+  step: Int,
+  at: Int,
+) {
+  require links.matches(steps, chains), is_permutation(valid, steps), keeps_chains(valid, chains)
+  require every other in 0..steps.size { numbers.has(other) or is_held_back(other, links, numbers) }
+  require 0 <= step < steps.size, 0 <= at < valid.size, valid[at] == steps[step]
+  claim numbers.has(step)
+  decreases at
+
+  prove every earlier in links.before[step] { numbers.has(earlier) } by {
+    prove valid.has(steps[earlier])
+    if valid.find(steps[earlier]) is some(sooner) {
+      prove sooner < at
+      is_reached(numbers, steps, chains, links, valid, earlier, sooner)
+    }
+  }
+}

@@ -1,0 +1,37 @@
+import headroom { Problem, plan }
+import ./model { expect_valid, names, step }
+
+test "a chain holds back a helpful step" {
+  found = plan([step("tidy", 0, 30), step("download", 30, -30)], [["download", "tidy"]])
+  expect names(found.order) == ["download", "tidy"] and found.reserve == 30
+}
+
+test "other steps may run inside a chain" {
+  found = plan([step("a", 1, 4), step("b", 20, 0), step("free", 5, 15)], [["a", "b"]])
+  expect names(found.order) == ["a", "free", "b"] and found.reserve == 1
+}
+
+test "chains may be empty, have one step, be repeated or share steps" {
+  steps = [step("a", 1, 1), step("b", 2, 1), step("c", 3, 1)]
+  chains: List<List<Text>> = [[], ["a"], ["b", "a"], ["b", "a"], ["c", "b"]]
+  expect_valid(plan(steps, chains), steps, chains)
+}
+
+test "repeated and unknown names are refused" {
+  expect plan([step("a", 1, 1), step("a", 1, 1)]) fails :duplicate_name("a")
+  expect plan([], [["a"]]) fails :unknown_step("a")
+}
+
+test "chains that contradict each other are refused, with the steps at fault" {
+  steps = ["a", "b", "c", "d"].map(name => step(name, 1, 1))
+  expect plan(steps, [["a", "b", "c", "d"], ["d", "b"]]) fails :cycle(["b", "c", "d"])
+  expect plan(steps, [["a", "b", "a"]]) fails :cycle(["a", "b"])
+  expect plan(steps, [["c", "c"]]) fails :cycle(["c"])
+}
+
+test "problems are worded for people" {
+  expect "{Problem.duplicate_name("a")}" == `two steps are named "a"`
+  expect "{Problem.unknown_step("a")}" == `a chain has "a", which isn't a step`
+  expect "{Problem.cycle(["a", "b"])}" == "the chains form a cycle: a -> b -> a"
+  expect "{Problem.too_large}" == "the reserve or a level is too large for an Int"
+}
