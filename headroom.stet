@@ -4,8 +4,8 @@
 pub module
 
 import ./src/report
-import ./src/block { Block }
 import ./src/exchange
+import ./src/fuse
 import ./src/links { Links, keeps_chains, names_are_valid }
 import ./src/naming
 import ./src/problem
@@ -49,7 +49,7 @@ pub fn plan(steps: [Step], chains: [List<Text>] = []) -> Plan fails Problem {
   }
 
   links = Links.of(steps, chains)
-  numbers = schedule.best_first(links, steps.map(step => Block.of(step).rank()))
+  numbers = schedule.best_first(links, fuse.ranks(steps, links))
   if numbers.size < steps.size {
     prove every other: List<Step> {
       if is_permutation(other, steps) and keeps_chains(other, chains) { numbers.size >= steps.size }

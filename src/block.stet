@@ -16,6 +16,11 @@ pub fn Rank.is_before(self, other: Rank) -> Bool {
 
 pub fn Block.of(step: Step) -> Block { Block { demand: demand_of(step), change: step.change } }
 
+// This block followed at once by another.
+pub fn Block.then(self, next: Block) -> Block {
+  Block { demand: max(@demand, next.demand - @change), change: @change + next.change }
+}
+
 // Helpful blocks go first, from the easiest to start, since each raises the level for the next.
 // Those that drain the stock follow, from the one that gives back most of its demand, since the
 // later ones can use that again.

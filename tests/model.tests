@@ -42,9 +42,10 @@ pub fn expect_accurate(plan: Plan) {
   }
 }
 
-// Finds the smallest reserve of any order, by trying each next step from every set of finished
-// ones. A set has a bit for each step.
-pub fn smallest_reserve(steps: [Step]) -> Int {
+// Finds the smallest reserve of any order that keeps the chains, if one does, by trying each next
+// step from every set of finished ones. A set has a bit for each step.
+pub fn smallest_reserve(steps: [Step], chains: [List<Text>] = []) -> Int? {
+  waits_for = steps.map(each => set_before(each.name, steps, chains))
   var best = List<Int?>.filled(1 << steps.size, none)
   best[0] = 0
   for done in 0..best.size {
@@ -55,14 +56,27 @@ pub fn smallest_reserve(steps: [Step]) -> Int {
     }
 
     for at, next in steps {
-      if has_bit(done, at) { continue }
+      if has_bit(done, at) or (waits_for[at] & ~done) != 0 { continue }
       reserve = max(so_far, max(next.need - gained, -(gained + next.change)))
       after = done | (1 << at)
       best[after] = min(best[after] else reserve, reserve)
     }
   }
 
-  best[best.size - 1] else panic("the steps have an order")
+  best[best.size - 1]
+}
+
+// The set of steps that some chain has anywhere before this name.
+fn set_before(name: Str, steps: [Step], chains: [List<Text>]) -> Int {
+  var set = 0
+  for chain in chains {
+    end = chain.find_last_where(each => each == name) else continue
+    for at, other in steps {
+      if chain[..end].has(other.name) { set |= 1 << at }
+    }
+  }
+
+  set
 }
 
 fn has_bit(set: Int, at: Int) -> Bool { ((set >> at) & 1) == 1 }

@@ -1,0 +1,89 @@
+import headroom { Step, plan }
+import random
+import ./model { expect_valid, names, smallest_reserve, step }
+
+test "a draining step runs early if the one after it frees more" {
+  steps = [step("index", 50, 0), step("download", 10, -10), step("replace", 0, 70)]
+  found = plan(steps, [["download", "replace"]])
+  expect names(found.order) == ["download", "replace", "index"] and found.reserve == 10
+}
+
+test "a draining step runs early if the one after it needs a lot for a while" {
+  steps = [step("cache", 30, -20), step("prepare", 1, -1), step("convert", 100, -1)]
+  found = plan(steps, [["prepare", "convert"]])
+  expect names(found.order) == ["prepare", "convert", "cache"] and found.reserve == 101
+}
+
+test "a chain that adds up to more than an Int is refused without overflow" {
+  steps = ["a", "b", "c"].map(name => step(name, Int.max_value(), Int.min_value()))
+  expect plan(steps, [["a", "b", "c"]]) fails :too_large
+}
+
+// Tries many sets of up to eight steps, and passes their names in a random order. Half of the sets
+// have tiny amounts, so that ranks often tie.
+fn for_random_steps<E>(check: fn([Step], [Text], edit random.Rng) fails E) fails E {
+  var rng = random.new(1)
+  for round in 0..4000 {
+    limit = if round % 2 == 0 { 3 } else { 30 }
+    steps = List.filled_by(
+      1 + rng.below(8),
+      at => step("{at}", rng.below(2 * limit), rng.below(2 * limit + 1) - limit),
+    )
+    var shuffled = names(steps)
+    rng.shuffle(edit shuffled)
+    check(steps, shuffled, edit rng)
+  }
+}
+
+fn expect_smallest(steps: [Step], chains: [List<Text>]) {
+  found = plan(steps, chains)
+  expect_valid(found, steps, chains)
+  expect found.reserve == smallest_reserve(steps, chains)
+}
+
+test "with separate chains, no order needs less" {
+  for_random_steps((steps, shuffled, edit rng) => {
+    var chains = List<List<Text>>.filled(1 + rng.below(4), [])
+    for name in shuffled { chains[rng.below(chains.size)].push(name) }
+    expect_smallest(steps, chains)
+  })
+}
+
+test "with chains that branch but never join, no order needs less" {
+  for_random_steps((steps, shuffled, edit rng) => {
+    var chains = List<List<Text>>()
+    for at in 1..shuffled.size {
+      if rng.below(4) > 0 { chains.push([shuffled[rng.below(at)], shuffled[at]]) }
+    }
+
+    expect_smallest(steps, chains)
+  })
+}
+
+test "chains that join are all kept" {
+  for_random_steps((steps, shuffled, edit rng) => {
+    chains = List.filled_by(3, _ => shuffled.filter(_ => rng.below(2) == 0))
+    expect_valid(plan(steps, chains), steps, chains)
+  })
+}
+
+test "any chains give a plan if there's an order, and otherwise a real cycle" {
+  for_random_steps((steps, shuffled, edit rng) => {
+    chains =
+      List.filled_by(4, _ => List.filled_by(rng.below(4), _ => shuffled[rng.below(steps.size)]))
+    found = plan(steps, chains) catch :cycle(cycle) {
+      expect smallest_reserve(steps, chains) is none and not cycle.is_empty()
+      for at, name in cycle {
+        expect chains.any(chain => has_neighbors(chain, name, cycle[(at + 1) % cycle.size]))
+      }
+
+      return
+    }
+
+    expect_valid(found, steps, chains)
+  })
+}
+
+fn has_neighbors(chain: [Text], earlier: Str, later: Str) -> Bool {
+  any at in 1..chain.size { chain[at - 1] == earlier and chain[at] == later }
+}
