@@ -48,6 +48,9 @@ pub fn plan(steps: [Step], chains: [List<Text>] = []) -> Plan fails Problem {
     if fails :cycle(_) and is_permutation(other, steps) { not keeps_chains(other, chains) }
   }
 
+  // Amounts are only refused if they add up to more than an Int.
+  claim if fails :too_large { stock.total_size(steps) > Int.max_value() }
+
   links = Links.of(steps, chains)
   numbers = schedule.best_first(links, fuse.ranks(steps, links))
   if numbers.size < steps.size {
@@ -82,6 +85,9 @@ pub fn plan(steps: [Step], chains: [List<Text>] = []) -> Plan fails Problem {
 // Reports on the steps in the order that they're given, without moving any.
 pub fn measure(order: [Step]) -> Plan fails Problem {
   claim if succeeds { result.order == order and result.is_accurate() }
+  claim if fails {
+    fails :too_large and stock.total_size(order) > Int.max_value()
+  }
 
   report.measure(order)
 }

@@ -1,7 +1,7 @@
 // Works out what a given order of steps needs.
 
 import ./problem { Problem }
-import ./stock { Step, demand_of, is_enough, level_after }
+import ./stock { Step, demand_of, is_enough, level_after, total_size }
 
 // An order of steps, and what happens to the stock if it starts at `reserve`.
 pub data Plan {
@@ -17,7 +17,7 @@ pub data Plan {
 // Reports on the steps in the order that they're given.
 pub fn measure(order: [Step]) -> Plan fails Problem {
   claim if succeeds { result.order == order and result.is_accurate() }
-  claim if fails { fails :too_large }
+  claim if fails { fails :too_large and total_size(order) > Int.max_value() }
   claim every reserve: Int {
     if is_enough(order, reserve) and levels_fit(order, reserve) { succeeds }
   }
@@ -31,6 +31,8 @@ pub fn measure(order: [Step]) -> Plan fails Problem {
     invariant level == level_after(order[..at], reserve) and levels.size == at
     invariant every done in 0..at { levels[done] == level_after(order[..done + 1], reserve) }
 
+    prove level + step.change <= reserve + total_freed(order[..at + 1])
+    prove total_freed(order[..at + 1]) <= total_freed(order)
     level = level.checked_add(step.change) else fail :too_large
     levels.push(level)
   }
@@ -41,6 +43,7 @@ pub fn measure(order: [Step]) -> Plan fails Problem {
 // How far below its start the level goes, and the first step that takes it there.
 fn deepest_dip(order: [Step]) -> (i128, Size?) {
   claim is_enough(order, result.0)
+  claim result.0 + total_freed(order) <= total_size(order)
   claim match result.1 {
     some(at) => is_first_short(order, result.0 - 1, at)
     none => order.is_empty() and result.0 == 0
@@ -49,7 +52,8 @@ fn deepest_dip(order: [Step]) -> (i128, Size?) {
   var deepest: i128 = 0, tightest: Size? = none, gained: i128 = 0
   for at, step in order {
     invariant gained == level_after(order[..at], 0)
-    invariant deepest >= 0
+    invariant deepest >= 0 and deepest + gained >= 0
+    invariant deepest + total_freed(order[..at]) <= total_size(order[..at])
     invariant every done in 0..at { order[done].fits(level_after(order[..done], deepest)) }
     invariant match tightest {
       some(found) => is_first_short(order, deepest - 1, found)
@@ -89,3 +93,5 @@ spec fn is_first_short(order: [Step], reserve: Int, at: Int) -> Bool {
 spec fn levels_fit(order: [Step], reserve: Int) -> Bool {
   every at in 0..order.size { level_after(order[..at + 1], reserve) <= Int.max_value() }
 }
+
+spec fn total_freed(steps: [Step]) -> Int { steps.sum(step => max(step.change, 0)) }

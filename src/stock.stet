@@ -21,3 +21,8 @@ pub spec fn Step.fits(self, level: Int) -> Bool { level - @need >= 0 and level +
 pub spec fn is_enough(order: [Step], reserve: Int) -> Bool {
   reserve >= 0 and every at in 0..order.size { order[at].fits(level_after(order[..at], reserve)) }
 }
+
+// All the needs and changes added up, ignoring their signs. No plan has a level above this.
+pub spec fn total_size(steps: [Step]) -> Int {
+  steps.sum(step => step.need + max(step.change, -step.change))
+}
