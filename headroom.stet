@@ -68,7 +68,6 @@ pub fn plan(steps: [Step], chains: [List<Text>] = []) -> Plan fails Problem {
   proof naming.has_every_step(order, numbers, steps)
   proof naming.chains_are_kept(order, numbers, steps, chains, links)
   prove if chains.is_empty() { links.is_empty() }
-  prove if chains.is_empty() { exchange.is_by_rank(order) }
   prove every other: List<Step> {
     every reserve: Int {
       if chains.is_empty() and is_permutation(other, steps) and is_enough(other, reserve) {

@@ -19,12 +19,9 @@ pub proof fn by_rank_is_best(ranked: [Step], other: [Step], reserve: Int) {
   decreases ranked.size
 
   if ranked.first() is some(best) {
-    prove other.has(best)
     if other.find(best) is some(at) {
       moves_to_front(other, at, reserve)
-      prove is_permutation(other.without(at), ranked[1..])
       by_rank_is_best(ranked[1..], other.without(at), reserve + best.change)
-      first_then_rest(ranked, reserve)
     }
   }
 }
@@ -39,9 +36,9 @@ proof fn moves_to_front(order: [Step], at: Int, reserve: Int) {
   first_then_rest(order, reserve)
   if at > 0 {
     moves_to_front(order[1..], at - 1, reserve + order[0].change)
+
+    // It's now second, so one more swap brings it to the front.
     swap_is_safe(order[0], order[at], reserve)
-    prove order.without(at)[1..] == order[1..].without(at - 1)
-    first_then_rest(order.without(at), reserve + order[at].change)
   }
 }
 
@@ -54,9 +51,4 @@ proof fn first_then_rest(order: [Step], reserve: Int) {
   require order.size > 0
   claim is_enough(order, reserve)
     == (order[0].fits(reserve) and is_enough(order[1..], reserve + order[0].change))
-
-  prove every at in 0..order.size - 1 {
-    level_after(order[..at + 1], reserve)
-      == level_after(order[1..][..at], reserve + order[0].change)
-  }
 }

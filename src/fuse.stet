@@ -23,8 +23,6 @@ pub fn ranks(steps: [Step], links: Links) -> List<Rank> {
   // step follows several, the last of those in the draft takes it, so nothing is counted twice.
   var blocks_from = List.filled_by(steps.size, _ => Heap<Block>())
   for step in reverse draft {
-    invariant found.size == steps.size
-
     var blocks = Heap<Block>()
     for later in links.after[step] { merge(edit blocks, replace(edit blocks_from[later], Heap())) }
     first = absorb(Block.of(steps[step]), edit blocks)

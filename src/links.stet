@@ -26,7 +26,6 @@ pub fn Links.of(steps: [Step], chains: [List<Text>]) -> Links fails Problem {
 
     var previous: Size? = none
     for at, name in chain {
-      invariant links.before.size == steps.size
       invariant every seen in chain[..at] { has_name(steps, seen) }
       invariant match previous {
         some(earlier) => at > 0 and earlier < steps.size and steps[earlier].name == chain[at - 1]

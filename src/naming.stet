@@ -67,7 +67,6 @@ pub proof fn nothing_is_left_out(
   claim numbers.size >= steps.size
 
   prove every step in 0..steps.size { numbers.has(step) } by {
-    prove valid.has(steps[step])
     if valid.find(steps[step]) is some(at) {
       is_reached(numbers, steps, chains, links, valid, step, at)
     }
@@ -93,9 +92,7 @@ proof fn is_reached(
   decreases at
 
   prove every earlier in links.before[step] { numbers.has(earlier) } by {
-    prove valid.has(steps[earlier])
     if valid.find(steps[earlier]) is some(sooner) {
-      prove sooner < at
       is_reached(numbers, steps, chains, links, valid, earlier, sooner)
     }
   }

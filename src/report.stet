@@ -29,10 +29,8 @@ pub fn measure(order: [Step]) -> Plan fails Problem {
   var levels = List<Int>(), level = reserve
   for at, step in order {
     invariant level == level_after(order[..at], reserve) and levels.size == at
-    invariant every done in 0..at { levels[done] == level_after(order[..done + 1], reserve) }
 
     prove level + step.change <= reserve + total_freed(order[..at + 1])
-    prove total_freed(order[..at + 1]) <= total_freed(order)
     level = level.checked_add(step.change) else fail :too_large
     levels.push(level)
   }

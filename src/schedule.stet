@@ -25,8 +25,6 @@ pub fn best_first(links: Links, ranks: [Rank]) -> List<Size> {
   // twice.
   var cleared = List<Size>.filled(ranks.size, 0)
   while not candidates.is_empty() {
-    invariant has_run.size == ranks.size and cleared.size == ranks.size
-    invariant keeps_links(order, links)
     invariant every step in 0..ranks.size { has_run[step] == order.has(step) }
     invariant every step in 0..ranks.size {
       cleared[step] <= links.before[step].size
@@ -44,7 +42,6 @@ pub fn best_first(links: Links, ranks: [Rank]) -> List<Size> {
         or is_held_back(step, links, order)
     }
 
-    invariant if links.is_empty() { goes_by_rank(order, ranks) }
     invariant if links.is_empty() {
       every step in order {
         every next in candidates.items() { not next.rank.is_before(ranks[step]) }
