@@ -70,6 +70,6 @@ These are claims on `plan` in headroom.stet, and hold for every input:
 The first two are proved of `measure` too.
 
 ## What's only tested
-- With chains that don't join, no other order that keeps them needs a smaller reserve. The tests compare 8,000 random cases of up to eight steps with an exhaustive search.
+- With chains that don't join, no other order that keeps them needs a smaller reserve. The tests compare 12,000 random cases of up to eight steps with an exhaustive search.
 - A problem names the steps that are at fault.
 - Calls finish quickly and don't panic. The proofs are about calls that return or fail.

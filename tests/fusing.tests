@@ -57,6 +57,14 @@ test "with chains that branch but never join, no order needs less" {
     }
 
     expect_smallest(steps, chains)
+
+    // A chain that the others already imply isn't a join.
+    implied = chains.flat_map(
+      first => chains
+        .filter(second => second[0] == first[1])
+        .map(second => first[..1] + second[1..])
+    )
+    expect_smallest(steps, implied + chains)
   })
 }
 
