@@ -66,10 +66,11 @@ These are claims on `plan` in headroom.stet, and hold for every input:
 - Each step is in the order exactly once, and each chain keeps its order.
 - With no chains, no other order needs a smaller reserve.
 - Names are refused exactly when one is repeated or unknown. A cycle is only reported if no order keeps the chains. Amounts are only refused if the needs and changes, without their signs, add up to more than an Int.
+- Every call comes to an end.
 
 The first two are proved of `measure` too.
 
 ## What's only tested
 - With chains that don't join, no other order that keeps them needs a smaller reserve. The tests compare 12,000 random cases of up to eight steps with an exhaustive search.
 - A problem names the steps that are at fault.
-- Calls finish quickly and don't panic. The proofs are about calls that return or fail.
+- Calls are quick, and don't panic. What's proved above says nothing of the result of a call that panics.

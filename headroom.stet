@@ -51,6 +51,8 @@ pub fn plan(steps: [Step], chains: [List<Text>] = []) -> Plan fails Problem {
   // Amounts are only refused if they add up to more than an Int.
   claim if fails :too_large { stock.total_size(steps) > Int.max_value() }
 
+  claim terminates
+
   links = Links.of(steps, chains)
   numbers = schedule.best_first(links, fuse.ranks(steps, links))
   if numbers.size < steps.size {
