@@ -3,12 +3,12 @@
 
 pub module
 
-import ./src/report
 import ./src/exchange
 import ./src/fuse
 import ./src/links { Links, keeps_chains, names_are_valid }
 import ./src/naming
 import ./src/problem
+import ./src/report
 import ./src/schedule
 import ./src/stock { is_enough }
 
