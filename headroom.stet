@@ -5,7 +5,7 @@ pub module
 
 import ./src/exchange
 import ./src/fuse
-import ./src/links { Links, keeps_chains, names_are_valid }
+import ./src/links { Links, is_repeated, is_unknown, keeps_chains, names_are_valid }
 import ./src/naming
 import ./src/problem
 import ./src/report
@@ -40,8 +40,10 @@ pub fn plan(steps: [Step], chains: [List<Text>] = []) -> Plan fails Problem {
     }
   }
 
-  // Names are refused exactly when one is repeated or unknown.
+  // Names are refused exactly when one is repeated or unknown, and the problem has that name.
   claim (fails :duplicate_name(_) or fails :unknown_step(_)) == not names_are_valid(steps, chains)
+  claim if fails :duplicate_name(name) { is_repeated(steps, name) }
+  claim if fails :unknown_step(name) { is_unknown(steps, chains, name) }
 
   // A cycle is only reported if no order keeps the chains.
   claim every other: List<Step> {

@@ -17,6 +17,8 @@ pub type Links { pub readonly before: List<List<Size>>, pub readonly after: List
 pub fn Links.of(steps: [Step], chains: [List<Text>]) -> Links fails Problem {
   claim succeeds == names_are_valid(steps, chains)
   claim if fails { fails :duplicate_name(_) or fails :unknown_step(_) }
+  claim if fails :duplicate_name(name) { is_repeated(steps, name) }
+  claim if fails :unknown_step(name) { is_unknown(steps, chains, name) }
   claim if succeeds { result.matches(steps, chains) }
 
   numbers = number_names(steps)
@@ -66,7 +68,7 @@ pub fn Links.find_cycle(self) -> List<u32>? {
 
 fn number_names(steps: [Step]) -> Map<Text, Size> fails Problem {
   claim succeeds == steps.all_distinct(step => step.name)
-  claim if fails { fails :duplicate_name(_) }
+  claim if fails { fails :duplicate_name(name) and is_repeated(steps, name) }
   claim if succeeds {
     every at, step in steps { result.get(step.name) == at }
   }
@@ -91,6 +93,16 @@ pub spec fn names_are_valid(steps: [Step], chains: [List<Text>]) -> Bool {
   steps.all_distinct(step => step.name) and every chain in chains {
     every name in chain { has_name(steps, name) }
   }
+}
+
+// Whether two steps have this name.
+pub spec fn is_repeated(steps: [Step], name: Text) -> Bool {
+  any later in 0..steps.size { steps[later].name == name and has_name(steps[..later], name) }
+}
+
+// Whether a chain has this name, and no step does.
+pub spec fn is_unknown(steps: [Step], chains: [List<Text>], name: Text) -> Bool {
+  not has_name(steps, name) and any chain in chains { chain.has(name) }
 }
 
 spec fn has_name(steps: [Step], name: Text) -> Bool {

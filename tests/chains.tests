@@ -22,6 +22,12 @@ test "repeated and unknown names are refused" {
   expect plan([], [["a"]]) fails :unknown_step("a")
 }
 
+test "the name at fault is picked out from among good ones" {
+  steps = ["a", "b", "c"].map(name => step(name, 1, 1))
+  expect plan(steps + [step("b", 2, 2), step("d", 1, 1)]) fails :duplicate_name("b")
+  expect plan(steps, [["a", "b"], ["b", "x", "c"], ["c"]]) fails :unknown_step("x")
+}
+
 test "chains that contradict each other are refused, with the steps at fault" {
   steps = ["a", "b", "c", "d"].map(name => step(name, 1, 1))
   expect plan(steps, [["a", "b", "c", "d"], ["d", "b"]]) fails :cycle(["b", "c", "d"])
