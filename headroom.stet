@@ -3,9 +3,10 @@
 
 pub module
 
+import ./src/cycle
 import ./src/exchange
 import ./src/fuse
-import ./src/links { Links, is_repeated, is_unknown, keeps_chains, names_are_valid }
+import ./src/links { Links, is_cycle, is_repeated, is_unknown, keeps_chains, names_are_valid }
 import ./src/naming
 import ./src/problem
 import ./src/report
@@ -45,7 +46,8 @@ pub fn plan(steps: [Step], chains: [List<Text>] = []) -> Plan fails Problem {
   claim if fails :duplicate_name(name) { is_repeated(steps, name) }
   claim if fails :unknown_step(name) { is_unknown(steps, chains, name) }
 
-  // A cycle is only reported if no order keeps the chains.
+  // A cycle is only reported if no order keeps the chains, and its names do form one.
+  claim if fails :cycle(names) { is_cycle(names, chains) }
   claim every other: List<Step> {
     if fails :cycle(_) and is_permutation(other, steps) { not keeps_chains(other, chains) }
   }
@@ -64,8 +66,10 @@ pub fn plan(steps: [Step], chains: [List<Text>] = []) -> Plan fails Problem {
       naming.nothing_is_left_out(numbers, steps, chains, links, other)
     }
 
-    cycle = links.find_cycle() else panic("only a cycle can hold a step back for good")
-    fail :cycle(cycle.map(number => steps[number].name))
+    ring = cycle.find(links, numbers)
+    names = ring.map(number => steps[number].name)
+    proof naming.cycle_is_named(names, ring, steps, chains, links)
+    fail :cycle(names)
   }
 
   order = numbers.map(number => steps[number])

@@ -1,6 +1,5 @@
 // Turns chains of names into links between steps, which are numbered by their place in the input.
 
-import graph
 import ./problem { Problem }
 import ./stock { Step }
 
@@ -59,13 +58,6 @@ fn Links.add(edit self, earlier: Size, later: Size) {
   @after[earlier].push(later)
 }
 
-// Finds steps of which each is linked before the next, and the last before the first.
-pub fn Links.find_cycle(self) -> List<u32>? {
-  following = graph.Graph.of(@after, (edit edges, steps) => for step in steps { edges.add(step) })
-  _ = following.reverse_toposort() catch cycle { return cycle.nodes }
-  none
-}
-
 fn number_names(steps: [Step]) -> Map<Text, Size> fails Problem {
   claim succeeds == steps.all_distinct(step => step.name)
   claim if fails { fails :duplicate_name(name) and is_repeated(steps, name) }
@@ -116,6 +108,15 @@ pub spec fn keeps_chains(order: [Step], chains: [List<Text>]) -> Bool {
       if any_links(chains, order[a].name, order[b].name) { a < b }
     }
   }
+}
+
+// Whether these are different names, and the chains have each just before the next, and the last
+// just before the first.
+pub spec fn is_cycle(names: [Text], chains: [List<Text>]) -> Bool {
+  names.size > 0
+    and names.all_distinct(name => name)
+    and (every at in 1..names.size { any_links(chains, names[at - 1], names[at]) })
+    and any_links(chains, names[names.size - 1], names[0])
 }
 
 // Whether some chain has one name just before the other.

@@ -1,7 +1,8 @@
 // The proofs that carry what's known of a schedule, which has numbers and links, over to the
 // caller's steps and chains.
 
-import ./links { Links, keeps_chains }
+import ./cycle { goes_round }
+import ./links { Links, is_cycle, keeps_chains }
 import ./schedule { is_held_back, keeps_links }
 import ./stock { Step }
 
@@ -52,6 +53,19 @@ pub proof fn chains_are_kept(
     links.matches(steps, chains),
     keeps_links(numbers, links)
   claim keeps_chains(order, chains)
+}
+
+pub proof fn cycle_is_named(
+  names: [Text],
+  ring: [Size],
+  steps: [Step],
+  chains: [List<Text>],
+  links: Links,
+) {
+  require links.matches(steps, chains), steps.all_distinct(step => step.name)
+  require goes_round(ring, links), names.size == ring.size
+  require every at, number in ring { names[at] == steps[number].name }
+  claim is_cycle(names, chains)
 }
 
 // A schedule only leaves steps out if no order keeps the chains.

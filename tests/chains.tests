@@ -35,6 +35,12 @@ test "chains that contradict each other are refused, with the steps at fault" {
   expect plan(steps, [["c", "c"]]) fails :cycle(["c"])
 }
 
+test "a cycle leaves out the steps that only lead to it or wait for it" {
+  steps = ["last", "next", "a", "b", "first"].map(name => step(name, 1, 1))
+  chains: List<List<Text>> = [["first", "a", "next", "last"], ["a", "b", "a"]]
+  expect plan(steps, chains) fails :cycle(["a", "b"])
+}
+
 test "problems are worded for people" {
   expect "{Problem.duplicate_name("a")}" == `two steps are named "a"`
   expect "{Problem.unknown_step("a")}" == `a chain has "a", which isn't a step`

@@ -1,0 +1,75 @@
+// Explains why a schedule left some steps out.
+
+import ./links { Links }
+import ./schedule { is_held_back }
+
+// Finds steps of which each is linked before the next, and the last before the first. A step that
+// was left out waits for another that was, so going back from one has to come round in a circle.
+pub fn find(links: Links, scheduled: [Size]) -> List<Size> {
+  proved require scheduled.size < links.before.size
+  proved require every step in scheduled { step < links.before.size }
+  proved require every step in 0..links.before.size {
+    scheduled.has(step) or is_held_back(step, links, scheduled)
+  }
+
+  claim goes_round(result, links)
+  claim never panics
+
+  var has_run = List.filled(links.before.size, false)
+  for at, step in scheduled {
+    invariant every other in 0..has_run.size { has_run[other] == scheduled[..at].has(other) }
+
+    has_run[step] = true
+  }
+
+  proof one_is_missing(scheduled, has_run.size)
+  var step = has_run.find(false) else panic("a step was left out")
+  var path = List<Size>(), is_on_path = List.filled(has_run.size, false)
+  while not is_on_path[step] {
+    invariant step < has_run.size and not has_run[step]
+    invariant every other in 0..has_run.size { is_on_path[other] == path.has(other) }
+    invariant path.all_distinct(each => each) and goes_back(path + [step], links)
+    decreases is_on_path.count(is_on => not is_on)
+
+    is_on_path[step] = true
+    path.push(step)
+    step = links.before[step].first_where(earlier => not has_run[earlier])
+      else panic("a step is only left out if it's held back")
+  }
+
+  start = path.find(step) else panic("the step is on the path")
+  path.push(step)
+  proof closed_path_goes_round(path[start..], links)
+  prove path[start..][1..] == path[start + 1..]
+  path[start + 1..].reversed()
+}
+
+// Whether these are different steps, each linked before the next, and the last before the first.
+pub spec fn goes_round(ring: [Size], links: Links) -> Bool {
+  ring.size > 0
+    and ring.all_distinct(step => step)
+    and (every step in ring { step < links.before.size })
+    and (every at in 1..ring.size { links.before[ring[at]].has(ring[at - 1]) })
+    and links.before[ring[0]].has(ring[ring.size - 1])
+}
+
+// Whether each of these steps is linked after the next.
+spec fn goes_back(path: [Size], links: Links) -> Bool {
+  (every step in path { step < links.before.size })
+    and every at in 1..path.size { links.before[path[at - 1]].has(path[at]) }
+}
+
+proof fn closed_path_goes_round(path: [Size], links: Links) {
+  require path.size > 1, goes_back(path, links), path[0] == path[path.size - 1]
+  require path[..path.size - 1].all_distinct(step => step)
+  claim goes_round(path[1..].reversed(), links)
+}
+
+proof fn one_is_missing(steps: [Size], count: Size) {
+  require steps.size < count
+  claim any step in 0..count { not steps.has(step) }
+
+  if every step in 0..count { steps.has(step) } {
+    pigeonhole(range_list(0, count), step => step, steps.map(step => Int(step)))
+  }
+}
