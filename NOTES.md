@@ -4,6 +4,7 @@
 - **May other steps run between the members of a chain?** SPEC.md says both "intact" and "keep their internal order". We take the second as the rule, so they may. Steps that have to run back to back can be given as one step.
 - **May chains share a step?** SPEC.md doesn't rule it out, so they may, and all of them are kept. Finding the best order is NP-hard then, so the reserve is exact for the order that's returned, but another order may need less.
 - **Is what a step leaves used a part of its need?** We take it to be. If a step leaves more used than its need, the reserve covers the larger amount.
+- **Should `plan` look for another order if the one that it chose has a level too large for an Int?** It doesn't, and fails with `:too_large`. Putting helpful steps first makes the levels high, so another order might have fitted.
 
 ## Rules that always hold
 1. If I start with the reported reserve, I never run short, either during a step or after it.

@@ -3,15 +3,11 @@
 
 pub module
 
-import ./src/cycle
-import ./src/exchange
-import ./src/fuse
-import ./src/links { Links, is_cycle, is_repeated, is_unknown, keeps_chains, names_are_valid }
-import ./src/naming
+import ./src/links { is_cycle, is_repeated, is_unknown, keeps_chains, names_are_valid }
+import ./src/ordering
 import ./src/problem
 import ./src/report
-import ./src/schedule
-import ./src/stock { is_enough }
+import ./src/stock { fits_in_ints, is_enough }
 
 pub type Need = stock.Need
 pub type Step = stock.Step
@@ -52,49 +48,22 @@ pub fn plan(steps: [Step], chains: [List<Text>] = []) -> Plan fails Problem {
     if fails :cycle(_) and is_permutation(other, steps) { not keeps_chains(other, chains) }
   }
 
-  // Amounts are only refused if they add up to more than an Int.
-  claim if fails :too_large { stock.total_size(steps) > Int.max_value() }
+  // Amounts are refused exactly when the reserve or a level of the chosen order doesn't fit.
+  claim if ordering.choose(steps, chains) returns order {
+    if fits_in_ints(order) { succeeds and result.order == order } else { fails :too_large }
+  }
+
+  claim if fails :too_large { ordering.choose(steps, chains) succeeds }
 
   claim terminates
 
-  links = Links.of(steps, chains)
-  numbers = schedule.best_first(links, fuse.ranks(steps, links))
-  if numbers.size < steps.size {
-    prove every other: List<Step> {
-      if is_permutation(other, steps) and keeps_chains(other, chains) { numbers.size >= steps.size }
-    } by {
-      naming.nothing_is_left_out(numbers, steps, chains, links, other)
-    }
-
-    ring = cycle.find(links, numbers)
-    names = ring.map(number => steps[number].name)
-    proof naming.cycle_is_named(names, ring, steps, chains, links)
-    fail :cycle(names)
-  }
-
-  order = numbers.map(number => steps[number])
-  proof naming.has_every_step(order, numbers, steps)
-  proof naming.chains_are_kept(order, numbers, steps, chains, links)
-  prove if chains.is_empty() { links.is_empty() }
-  prove every other: List<Step> {
-    every reserve: Int {
-      if chains.is_empty() and is_permutation(other, steps) and is_enough(other, reserve) {
-        is_enough(order, reserve)
-      }
-    }
-  } by {
-    exchange.by_rank_is_best(order, other, reserve)
-  }
-
-  report.measure(order)
+  report.measure(ordering.choose(steps, chains))
 }
 
 // Reports on the steps in the order that they're given, without moving any.
 pub fn measure(order: [Step]) -> Plan fails Problem {
   claim if succeeds { result.order == order and result.is_accurate() }
-  claim if fails {
-    fails :too_large and stock.total_size(order) > Int.max_value()
-  }
+  claim if fits_in_ints(order) { succeeds } else { fails :too_large }
 
   report.measure(order)
 }

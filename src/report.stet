@@ -1,7 +1,7 @@
 // Works out what a given order of steps needs.
 
 import ./problem { Problem }
-import ./stock { Step, demand_of, is_enough, level_after, total_size }
+import ./stock { Step, demand_of, fits_in_ints, is_enough, level_after, levels_fit }
 
 // An order of steps, and what happens to the stock if it starts at `reserve`.
 pub data Plan {
@@ -17,10 +17,7 @@ pub data Plan {
 // Reports on the steps in the order that they're given.
 pub fn measure(order: [Step]) -> Plan fails Problem {
   claim if succeeds { result.order == order and result.is_accurate() }
-  claim if fails { fails :too_large and total_size(order) > Int.max_value() }
-  claim every reserve: Int {
-    if is_enough(order, reserve) and levels_fit(order, reserve) { succeeds }
-  }
+  claim if fits_in_ints(order) { succeeds } else { fails :too_large }
 
   (wide_reserve, tightest) = deepest_dip(order)
   if wide_reserve > Int.max_value() { fail :too_large }
@@ -30,18 +27,17 @@ pub fn measure(order: [Step]) -> Plan fails Problem {
   for at, step in order {
     invariant level == level_after(order[..at], reserve) and levels.size == at
 
-    prove level + step.change <= reserve + total_freed(order[..at + 1])
     level = level.checked_add(step.change) else fail :too_large
     levels.push(level)
   }
 
+  prove is_enough(order, reserve) and levels_fit(order, reserve)
   Plan { order, levels, reserve, tightest }
 }
 
 // How far below its start the level goes, and the first step that takes it there.
 fn deepest_dip(order: [Step]) -> (i128, Size?) {
   claim is_enough(order, result.0)
-  claim result.0 + total_freed(order) <= total_size(order)
   claim match result.1 {
     some(at) => is_first_short(order, result.0 - 1, at)
     none => order.is_empty() and result.0 == 0
@@ -51,7 +47,6 @@ fn deepest_dip(order: [Step]) -> (i128, Size?) {
   for at, step in order {
     invariant gained == level_after(order[..at], 0)
     invariant deepest >= 0 and deepest + gained >= 0
-    invariant deepest + total_freed(order[..at]) <= total_size(order[..at])
     invariant every done in 0..at { order[done].fits(level_after(order[..done], deepest)) }
     invariant match tightest {
       some(found) => is_first_short(order, deepest - 1, found)
@@ -86,10 +81,3 @@ spec fn is_first_short(order: [Step], reserve: Int, at: Int) -> Bool {
     and not order[at].fits(level_after(order[..at], reserve))
     and every done in 0..at { order[done].fits(level_after(order[..done], reserve)) }
 }
-
-// Whether no level is too large for an Int.
-spec fn levels_fit(order: [Step], reserve: Int) -> Bool {
-  every at in 0..order.size { level_after(order[..at + 1], reserve) <= Int.max_value() }
-}
-
-spec fn total_freed(steps: [Step]) -> Int { steps.sum(step => max(step.change, 0)) }

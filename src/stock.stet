@@ -22,7 +22,12 @@ pub spec fn is_enough(order: [Step], reserve: Int) -> Bool {
   reserve >= 0 and every at in 0..order.size { order[at].fits(level_after(order[..at], reserve)) }
 }
 
-// All the needs and changes added up, ignoring their signs. No plan has a level above this.
-pub spec fn total_size(steps: [Step]) -> Int {
-  steps.sum(step => step.need + max(step.change, -step.change))
+// Whether some Int is enough of a reserve for this order, and leaves no level too large for an Int.
+// If any is, then so is the least that's enough.
+pub spec fn fits_in_ints(order: [Step]) -> Bool {
+  any reserve: Int { is_enough(order, reserve) and levels_fit(order, reserve) }
+}
+
+pub spec fn levels_fit(order: [Step], reserve: Int) -> Bool {
+  every at in 0..order.size { level_after(order[..at + 1], reserve) <= Int.max_value() }
 }

@@ -1,4 +1,4 @@
-import headroom { Plan, plan }
+import headroom { Plan, measure, plan }
 import ./model {
   Amounts, expect_accurate, expect_same_steps, names, numbered, smallest_reserve, step,
 }
@@ -29,6 +29,20 @@ test "the largest amounts are ordered without overflow" {
   found = plan([step("fill", most, -most), step("free", 0, most)])
   expect found.reserve == 0 and found.levels == [most, 0]
   expect plan([step("a", most, Int.min_value()), step("b", most, most)]) fails :too_large
+}
+
+test "amounts may add up to far more than an Int, if every level fits" {
+  most = Int.max_value()
+  steps = List.filled_by(6, at => step("{at}", 0, if at % 2 == 0 { -most } else { most }))
+  found = plan(steps, [names(steps)])
+  expect found.reserve == most and found.levels == [0, most, 0, most, 0, most]
+}
+
+test "it's the chosen order whose levels have to fit, even if another's would" {
+  most = Int.max_value()
+  steps = [step("free", 0, most), step("fill", 0, -most), step("free again", 0, most)]
+  expect measure(steps).levels == [most, 0, most]
+  expect plan(steps) fails :too_large
 }
 
 test "with no chains, no order needs less" (amounts: List<Amounts>) {
