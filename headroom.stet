@@ -55,6 +55,7 @@ pub fn plan(steps: [Step], chains: [List<Text>] = []) -> Plan fails Problem {
 
   claim if fails :too_large { ordering.choose(steps, chains) succeeds }
 
+  claim never panics
   claim terminates
 
   report.measure(ordering.choose(steps, chains))
@@ -64,6 +65,8 @@ pub fn plan(steps: [Step], chains: [List<Text>] = []) -> Plan fails Problem {
 pub fn measure(order: [Step]) -> Plan fails Problem {
   claim if succeeds { result.order == order and result.is_accurate() }
   claim if fits_in_ints(order) { succeeds } else { fails :too_large }
+  claim never panics
+  claim terminates
 
   report.measure(order)
 }

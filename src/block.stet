@@ -4,7 +4,8 @@ import ./stock { Step, demand_of }
 
 // One step, or several that run back to back. `demand` is the lowest level that they can start at.
 // The amounts are wide because a block can add up to more than an Int, even in a plan that doesn't.
-pub data Block { demand: i128, change: i128 }
+pub type Block { pub readonly demand: i128, pub readonly change: i128 }
+  claim @demand >= 0 and @demand + @change >= 0
 
 // If two neighboring blocks are free to swap, running the lower rank first never needs more
 // reserve.
@@ -31,3 +32,6 @@ pub fn Block.rank(self) -> Rank {
     Rank { drains: true, key: -(@demand + @change) }
   }
 }
+
+// A limit on both amounts. A fused block weighs no more than its parts, so fusing can't overflow.
+pub spec fn Block.weight(self) -> Int { max(@demand, @change) }

@@ -14,6 +14,8 @@ pub fn ranks(steps: [Step], links: Links) -> List<Rank> {
     every at, step in steps { result[at] == Block.of(step).rank() }
   }
 
+  claim never panics
+
   var found = steps.map(step => Block.of(step).rank())
   if links.before.all(before => before.is_empty()) { return found }
 
@@ -22,9 +24,10 @@ pub fn ranks(steps: [Step], links: Links) -> List<Rank> {
   // For each step, its block and those that follow, until a step before it takes them over. If a
   // step follows several, the last of those in the draft takes it, so nothing is counted twice.
   var blocks_from = List.filled_by(steps.size, _ => Heap<Block>())
-  for step in reverse draft {
-    var blocks = Heap<Block>()
-    for later in links.after[step] { merge(edit blocks, replace(edit blocks_from[later], Heap())) }
+  for at, step in reverse draft {
+    invariant total_weight(blocks_from) <= (draft.size - at) * (1 << 63)
+
+    var blocks = take_over(edit blocks_from, links.after[step])
     first = absorb(Block.of(steps[step]), edit blocks)
     found[step] = first.rank()
     blocks.push(first, outranks)
@@ -34,13 +37,36 @@ pub fn ranks(steps: [Step], links: Links) -> List<Rank> {
   found
 }
 
+// Empties these steps' heaps into one.
+fn take_over(edit blocks_from: List<Heap<Block>>, steps: [Size]) -> Heap<Block> {
+  proved require every step in steps { step < blocks_from.size }
+  claim blocks_from.size == (old blocks_from).size
+  claim weight_of(result) + total_weight(blocks_from) == total_weight(old blocks_from)
+  claim never panics
+
+  var blocks = Heap<Block>()
+  for step in steps {
+    invariant weight_of(blocks) + total_weight(blocks_from) == total_weight(old blocks_from)
+
+    merge(edit blocks, replace(edit blocks_from[step], Heap()))
+  }
+
+  blocks
+}
+
 // Fuses a block with those that it holds back, from the best, until it outranks all that are left.
 // It takes ties too, or the heap could later give up a block before the one that it has to follow.
 fn absorb(first: Block, edit following: Heap<Block>) -> Block {
+  proved require first.weight() + weight_of(following) <= i128.max_value()
+  claim result.weight() + weight_of(following) <= first.weight() + weight_of(old following)
+  claim never panics
+
   var fused = first
   while following.peek() is some(next) and not outranks(fused, next) {
+    invariant fused.weight() + weight_of(following) <= first.weight() + weight_of(old following)
     decreases following.size
 
+    prove next.weight() <= weight_of(following)
     fused = fused.then(next)
     following.pop(outranks)
   }
@@ -50,8 +76,28 @@ fn absorb(first: Block, edit following: Heap<Block>) -> Block {
 
 // The smaller heap goes into the larger, so that a long chain isn't moved again at each step.
 fn merge(edit blocks: Heap<Block>, take more: Heap<Block>) {
+  claim is_permutation(blocks.items(), (old blocks).items() + (old more).items())
+  claim never panics
+
   if more.size > blocks.size { swap(edit blocks, edit more) }
-  for each in more.unordered() { blocks.push(each, outranks) }
+  spec larger = blocks.items()
+  for at, each in more.unordered() {
+    invariant is_permutation(blocks.items(), larger + more.items()[..at])
+
+    blocks.push(each, outranks)
+  }
 }
 
 fn outranks(a: Block, b: Block) -> Bool { a.rank().is_before(b.rank()) }
+
+spec fn weight_of(blocks: Heap<Block>) -> Int {
+  claim result >= 0
+
+  blocks.items().sum(each => each.weight())
+}
+
+spec fn total_weight(heaps: [Heap<Block>]) -> Int {
+  claim result >= 0
+
+  heaps.sum(blocks => weight_of(blocks))
+}

@@ -35,6 +35,8 @@ pub fn choose(steps: [Step], chains: [List<Text>]) -> List<Step> fails Problem {
   }
 
   claim never fails :too_large
+  claim never panics
+  claim terminates
 
   links = Links.of(steps, chains)
   numbers = schedule.best_first(links, fuse.ranks(steps, links))
@@ -46,11 +48,13 @@ pub fn choose(steps: [Step], chains: [List<Text>]) -> List<Step> fails Problem {
     }
 
     ring = cycle.find(links, numbers)
+    prove every number in ring { number < steps.size }
     names = ring.map(number => steps[number].name)
     proof naming.cycle_is_named(names, ring, steps, chains, links)
     fail :cycle(names)
   }
 
+  prove every number in numbers { number < steps.size }
   order = numbers.map(number => steps[number])
   proof naming.has_every_step(order, numbers, steps)
   proof naming.chains_are_kept(order, numbers, steps, chains, links)
