@@ -7,7 +7,7 @@ import ./src/links { is_cycle, is_repeated, is_unknown, keeps_chains, names_are_
 import ./src/ordering
 import ./src/problem
 import ./src/report
-import ./src/stock { fits_in_ints, is_enough }
+import ./src/stock { fits_in_ints, is_enough, keeps_ties }
 
 pub type Need = stock.Need
 pub type Step = stock.Step
@@ -36,6 +36,9 @@ pub fn plan(steps: [Step], chains: [List<Text>] = []) -> Plan fails Problem {
       }
     }
   }
+
+  // With no chains, equally good steps stay in the order that they were given.
+  claim if succeeds and chains.is_empty() { keeps_ties(result.order, steps) }
 
   // Names are refused exactly when one is repeated or unknown, and the problem has that name.
   claim (fails :duplicate_name(_) or fails :unknown_step(_)) == not names_are_valid(steps, chains)

@@ -1,10 +1,12 @@
 // The proofs that carry what's known of a schedule, which has numbers and links, over to the
 // caller's steps and chains.
 
+import ./block { Block, Rank }
 import ./cycle { goes_round }
+import ./exchange { is_by_rank }
 import ./links { Links, is_cycle, keeps_chains }
-import ./schedule { is_held_back, keeps_links }
-import ./stock { Step }
+import ./schedule { is_best_first, is_best_next, is_held_back, keeps_links }
+import ./stock { Step, keeps_ties }
 
 // Whether `order` is the steps that have these numbers.
 spec fn is_numbered(order: [Step], numbers: [Size], steps: [Step]) -> Bool {
@@ -53,6 +55,29 @@ pub proof fn chains_are_kept(
     links.matches(steps, chains),
     keeps_links(numbers, links)
   claim keeps_chains(order, chains)
+}
+
+pub proof fn free_steps_are_sorted(
+  order: [Step],
+  numbers: [Size],
+  steps: [Step],
+  links: Links,
+  ranks: [Rank],
+) {
+  require is_numbered(order, numbers, steps), numbers.all_distinct(number => number)
+  require links.is_empty(), is_best_first(numbers, links, ranks), ranks.size == steps.size
+  require every at, step in steps { ranks[at] == Block.of(step).rank() }
+  claim is_by_rank(order) and keeps_ties(order, steps)
+
+  prove every later in 0..order.size {
+    every earlier in 0..later {
+      ranks[numbers[earlier]].is_before(ranks[numbers[later]])
+        or (ranks[numbers[earlier]] == ranks[numbers[later]] and numbers[earlier] < numbers[later])
+    }
+  } by {
+    prove is_best_next(numbers[earlier], numbers[..earlier], links, ranks)
+    prove not numbers[..earlier].has(numbers[later])
+  }
 }
 
 pub proof fn cycle_is_named(

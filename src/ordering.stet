@@ -7,7 +7,7 @@ import ./links { Links, is_cycle, is_repeated, is_unknown, keeps_chains, names_a
 import ./naming
 import ./problem { Problem }
 import ./schedule
-import ./stock { Step, is_enough }
+import ./stock { Step, is_enough, keeps_ties }
 
 // `plan` in headroom.stet says what these claims mean.
 pub fn choose(steps: [Step], chains: [List<Text>]) -> List<Step> fails Problem {
@@ -26,6 +26,7 @@ pub fn choose(steps: [Step], chains: [List<Text>]) -> List<Step> fails Problem {
     }
   }
 
+  claim if succeeds and chains.is_empty() { keeps_ties(result, steps) }
   claim (fails :duplicate_name(_) or fails :unknown_step(_)) == not names_are_valid(steps, chains)
   claim if fails :duplicate_name(name) { is_repeated(steps, name) }
   claim if fails :unknown_step(name) { is_unknown(steps, chains, name) }
@@ -39,7 +40,8 @@ pub fn choose(steps: [Step], chains: [List<Text>]) -> List<Step> fails Problem {
   claim terminates
 
   links = Links.of(steps, chains)
-  numbers = schedule.best_first(links, fuse.ranks(steps, links))
+  ranks = fuse.ranks(steps, links)
+  numbers = schedule.best_first(links, ranks)
   if numbers.size < steps.size {
     prove every other: List<Step> {
       if is_permutation(other, steps) and keeps_chains(other, chains) { numbers.size >= steps.size }
@@ -59,6 +61,10 @@ pub fn choose(steps: [Step], chains: [List<Text>]) -> List<Step> fails Problem {
   proof naming.has_every_step(order, numbers, steps)
   proof naming.chains_are_kept(order, numbers, steps, chains, links)
   prove if chains.is_empty() { links.is_empty() }
+  proof if chains.is_empty() {
+    naming.free_steps_are_sorted(order, numbers, steps, links, ranks)
+  }
+
   prove every other: List<Step> {
     every reserve: Int {
       if chains.is_empty() and is_permutation(other, steps) and is_enough(other, reserve) {

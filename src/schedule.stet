@@ -15,7 +15,7 @@ pub fn best_first(links: Links, ranks: [Rank]) -> List<Size> {
   require ranks.size == links.before.size
   claim keeps_links(result, links)
   claim every step in 0..ranks.size { result.has(step) or is_held_back(step, links, result) }
-  claim if links.is_empty() { goes_by_rank(result, ranks) }
+  claim is_best_first(result, links, ranks)
 
   var order = List<Size>(), has_run = List.filled(ranks.size, false)
   var candidates =
@@ -42,12 +42,7 @@ pub fn best_first(links: Links, ranks: [Rank]) -> List<Size> {
         or is_held_back(step, links, order)
     }
 
-    invariant if links.is_empty() {
-      every step in order {
-        every next in candidates.items() { not next.rank.is_before(ranks[step]) }
-      }
-    }
-
+    invariant keeps_links(order, links) and is_best_first(order, links, ranks)
     decreases (has_run.count(done => not done), candidates.size)
 
     best = candidates.pop(goes_first) else break
@@ -64,6 +59,8 @@ pub fn best_first(links: Links, ranks: [Rank]) -> List<Size> {
       }
     }
 
+    prove is_best_next(best.step, order, links, ranks)
+    proof one_more_is_best(order, best.step, links, ranks)
     order.push(best.step)
     has_run[best.step] = true
     offer(edit candidates, links.after[best.step], ranks)
@@ -107,8 +104,22 @@ pub spec fn is_held_back(step: Int, links: Links, done: [Size]) -> Bool {
   0 <= step < links.before.size and any earlier in links.before[step] { not done.has(earlier) }
 }
 
-pub spec fn goes_by_rank(order: [Size], ranks: [Rank]) -> Bool {
-  (every step in order { step < ranks.size }) and every later in 0..order.size {
-    every earlier in 0..later { not ranks[order[later]].is_before(ranks[order[earlier]]) }
+// Whether each step was the best that could have run at its turn.
+pub spec fn is_best_first(order: [Size], links: Links, ranks: [Rank]) -> Bool {
+  every at, step in order { is_best_next(step, order[..at], links, ranks) }
+}
+
+// Whether any other step that could run now has a worse rank, or the same and a higher number.
+pub spec fn is_best_next(step: Size, done: [Size], links: Links, ranks: [Rank]) -> Bool {
+  step < ranks.size and every other in 0..ranks.size {
+    done.has(other)
+      or is_held_back(other, links, done)
+      or ranks[step].is_before(ranks[other])
+      or (ranks[step] == ranks[other] and step <= other)
   }
+}
+
+proof fn one_more_is_best(order: [Size], step: Size, links: Links, ranks: [Rank]) {
+  require is_best_first(order, links, ranks), is_best_next(step, order, links, ranks)
+  claim is_best_first(order + [step], links, ranks)
 }

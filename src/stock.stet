@@ -31,3 +31,30 @@ pub spec fn fits_in_ints(order: [Step]) -> Bool {
 pub spec fn levels_fit(order: [Step], reserve: Int) -> Bool {
   every at in 0..order.size { level_after(order[..at + 1], reserve) <= Int.max_value() }
 }
+
+// Whether two steps are both helpful and have the same need, or both drain the stock and give back
+// the same amount when they end.
+pub spec fn are_equally_good(a: Step, b: Step) -> Bool {
+  if a.change >= 0 {
+    b.change >= 0 and a.need == b.need
+  } else {
+    b.change < 0 and max(a.need + a.change, 0) == max(b.need + b.change, 0)
+  }
+}
+
+// Whether `order` has any two equally good steps the same way round as `given` does.
+pub spec fn keeps_ties(order: [Step], given: [Step]) -> Bool {
+  every later in 0..order.size {
+    every earlier in 0..later {
+      if are_equally_good(order[earlier], order[later]) {
+        runs_before(given, order[earlier].name, order[later].name)
+      }
+    }
+  }
+}
+
+pub spec fn runs_before(order: [Step], earlier: Text, later: Text) -> Bool {
+  any b in 0..order.size {
+    order[b].name == later and any a in 0..b { order[a].name == earlier }
+  }
+}

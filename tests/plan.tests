@@ -24,6 +24,19 @@ test "steps that tie stay in the order that they were given" {
   expect plan(steps).order == steps
 }
 
+test "hundreds of steps that tie stay in the order that they were given" {
+  // There are four kinds of step, from best to worst, and those of a kind are equally good.
+  steps = List.filled_by(600, at => match at % 4 {
+    0 => step("{at}", 2, at % 7)
+    1 => step("{at}", 3, at % 5)
+    2 => step("{at}", 5 + at % 7, -1 - at % 7)
+    else => step("{at}", at % 3, -2 - at % 5)
+  })
+
+  expected = List.filled_by(600, at => steps[at % 150 * 4 + at / 150])
+  expect plan(steps).order == expected
+}
+
 test "the largest amounts are ordered without overflow" {
   most = Int.max_value()
   found = plan([step("fill", most, -most), step("free", 0, most)])
