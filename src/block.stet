@@ -33,5 +33,7 @@ pub fn Block.rank(self) -> Rank {
   }
 }
 
+pub fn outranks(a: Block, b: Block) -> Bool { a.rank().is_before(b.rank()) }
+
 // A limit on both amounts. A fused block weighs no more than its parts, so fusing can't overflow.
 pub spec fn Block.weight(self) -> Int { max(@demand, @change) }

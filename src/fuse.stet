@@ -1,8 +1,9 @@
 // Ranks each step by what it leads to. A download that drains the stock is worth running early if
 // the step after it frees more, so the two are fused, and ranked as one block.
 
-import ./block { Block, Rank }
+import ./block { Block, Rank, outranks }
 import ./links { Links }
+import ./pool { stands_for }
 import ./schedule
 import ./stock { Step }
 
@@ -25,6 +26,7 @@ pub fn ranks(steps: [Step], links: Links) -> List<Rank> {
   // step follows several, the last of those in the draft takes it, so nothing is counted twice.
   var blocks_from = List.filled_by(steps.size, _ => Heap<Block>())
   for at, step in reverse draft {
+    invariant are_heaps(blocks_from)
     invariant total_weight(blocks_from) <= (draft.size - at) * (1 << 63)
 
     var blocks = take_over(edit blocks_from, links.after[step])
@@ -40,12 +42,15 @@ pub fn ranks(steps: [Step], links: Links) -> List<Rank> {
 // Empties these steps' heaps into one.
 fn take_over(edit blocks_from: List<Heap<Block>>, steps: [Size]) -> Heap<Block> {
   proved require every step in steps { step < blocks_from.size }
+  proved require are_heaps(blocks_from)
+  claim are_heaps(blocks_from) and is_heap(result.items(), outranks)
   claim blocks_from.size == (old blocks_from).size
   claim weight_of(result) + total_weight(blocks_from) == total_weight(old blocks_from)
   claim never panics
 
   var blocks = Heap<Block>()
   for step in steps {
+    invariant are_heaps(blocks_from) and is_heap(blocks.items(), outranks)
     invariant weight_of(blocks) + total_weight(blocks_from) == total_weight(old blocks_from)
 
     merge(edit blocks, replace(edit blocks_from[step], Heap()))
@@ -58,17 +63,25 @@ fn take_over(edit blocks_from: List<Heap<Block>>, steps: [Size]) -> Heap<Block> 
 // It takes ties too, or the heap could later give up a block before the one that it has to follow.
 fn absorb(first: Block, edit following: Heap<Block>) -> Block {
   proved require first.weight() + weight_of(following) <= i128.max_value()
+  proved require is_heap(following.items(), outranks)
+  claim is_heap(following.items(), outranks)
+  claim stands_for(result, following.items(), first, (old following).items())
+  claim every left in following.items() { outranks(result, left) }
   claim result.weight() + weight_of(following) <= first.weight() + weight_of(old following)
   claim never panics
 
   var fused = first
   while following.peek() is some(next) and not outranks(fused, next) {
+    invariant is_heap(following.items(), outranks)
+    invariant stands_for(fused, following.items(), first, (old following).items())
     invariant fused.weight() + weight_of(following) <= first.weight() + weight_of(old following)
     decreases following.size
 
     prove next.weight() <= weight_of(following)
+    spec (shorter, held) = (fused, following.items())
     fused = fused.then(next)
     following.pop(outranks)
+    proof pool.fusing_is_safe(fused, following.items(), shorter, held[0], held)
   }
 
   fused
@@ -76,19 +89,24 @@ fn absorb(first: Block, edit following: Heap<Block>) -> Block {
 
 // The smaller heap goes into the larger, so that a long chain isn't moved again at each step.
 fn merge(edit blocks: Heap<Block>, take more: Heap<Block>) {
+  proved require is_heap(blocks.items(), outranks), is_heap(more.items(), outranks)
+  claim is_heap(blocks.items(), outranks)
   claim is_permutation(blocks.items(), (old blocks).items() + (old more).items())
   claim never panics
 
   if more.size > blocks.size { swap(edit blocks, edit more) }
   spec larger = blocks.items()
   for at, each in more.unordered() {
+    invariant is_heap(blocks.items(), outranks)
     invariant is_permutation(blocks.items(), larger + more.items()[..at])
 
     blocks.push(each, outranks)
   }
 }
 
-fn outranks(a: Block, b: Block) -> Bool { a.rank().is_before(b.rank()) }
+spec fn are_heaps(heaps: [Heap<Block>]) -> Bool {
+  every blocks in heaps { is_heap(blocks.items(), outranks) }
+}
 
 spec fn weight_of(blocks: Heap<Block>) -> Int {
   claim result >= 0

@@ -1,0 +1,176 @@
+// Proofs about a pool, which is some blocks that may run in any order. They show that fusing a
+// block with the best one that it holds back neither costs nor saves any reserve.
+
+import ./block { Block, outranks }
+
+// Whether the pool can run from this level, in some order, without running short.
+pub spec fn can_run(pool: [Block], level: Int) -> Bool {
+  decreases pool.size
+
+  pool.is_empty() or any at in 0..pool.size {
+    pool[at].demand <= level and can_run(pool.without(at), level + pool[at].change)
+  }
+}
+
+// Whether one block can run from this level, and then the rest.
+pub spec fn can_start(first: Block, rest: [Block], level: Int) -> Bool {
+  first.demand <= level and can_run(rest, level + first.change)
+}
+
+// The same, but only the `held` blocks have to wait for it, and the `others` may go ahead.
+pub spec fn can_lead(first: Block, held: [Block], others: [Block], level: Int) -> Bool {
+  decreases others.size
+
+  can_start(first, others + held, level) or any at in 0..others.size {
+    others[at].demand <= level
+      and can_lead(first, held, others.without(at), level + others[at].change)
+  }
+}
+
+pub spec fn is_best(best: Block, pool: [Block]) -> Bool {
+  every other in pool { not outranks(other, best) }
+}
+
+// A level to start from, and whatever else has to run.
+pub spec data Setting { others: List<Block>, level: Int }
+
+// Whether `fused`, holding back `left`, can take the place of `first`, holding back `held`.
+pub spec fn stands_for(fused: Block, left: [Block], first: Block, held: [Block]) -> Bool {
+  every setting: Setting { stands_for_in(setting, fused, left, first, held) }
+}
+
+spec fn stands_for_in(
+  setting: Setting,
+  fused: Block,
+  left: [Block],
+  first: Block,
+  held: [Block],
+) -> Bool {
+  Setting { others, level } = setting
+  (if can_lead(first, held, others, level) { can_lead(fused, left, others, level) })
+    and if can_start(fused, others + left, level) { can_start(first, others + held, level) }
+}
+
+// Whether `fused` is `first` and then `next`, which is at least as good as it and all that's left.
+spec fn is_fusion(fused: Block, first: Block, next: Block, left: [Block]) -> Bool {
+  fused.demand == max(first.demand, next.demand - first.change)
+    and fused.change == first.change + next.change
+    and not outranks(first, next)
+    and is_best(next, left)
+}
+
+pub proof fn fusing_is_safe(fused: Block, left: [Block], first: Block, next: Block, held: [Block]) {
+  require is_fusion(fused, first, next, left), is_permutation(held, left + [next])
+  claim stands_for(fused, left, first, held)
+
+  prove every setting: Setting { stands_for_in(setting, fused, left, first, held) } by {
+    Setting { others, level } = setting
+    if can_lead(first, held, others, level) {
+      fused_can_lead(fused, left, first, next, held, others, level)
+    }
+
+    if can_start(fused, others + left, level) {
+      start_is_a_run(next, others + left, others + held, level + first.change)
+    }
+  }
+}
+
+// Whatever would run between the two blocks can go either ahead of both, or behind both.
+proof fn fused_can_lead(
+  fused: Block,
+  left: [Block],
+  first: Block,
+  next: Block,
+  held: [Block],
+  others: [Block],
+  level: Int,
+) {
+  require is_fusion(fused, first, next, left), is_permutation(held, left + [next])
+  require can_lead(first, held, others, level)
+  claim can_lead(fused, left, others, level)
+  decreases others.size
+
+  prove every at in 0..others.size {
+    if others[at].demand <= level
+        and can_lead(first, held, others.without(at), level + others[at].change) {
+      can_lead(fused, left, others, level)
+    }
+  } by {
+    fused_can_lead(fused, left, first, next, held, others.without(at), level + others[at].change)
+  }
+
+  if can_start(first, others + held, level) {
+    if not is_best(next, others) {
+      spec place = place_of_best(others)
+      spec better = others[place]
+      spec rest = others.without(place)
+      best_can_start(better, rest + held, others + held, level + first.change)
+      swap_is_safe(first, better, level)
+      prove can_lead(first, held, rest, level + better.change)
+    } else {
+      best_can_start(next, others + left, others + held, level + first.change)
+    }
+  }
+}
+
+// If a pool can run at all, it can with its best block first.
+pub proof fn best_can_start(best: Block, rest: [Block], pool: [Block], level: Int) {
+  require is_permutation(pool, rest + [best]), is_best(best, rest), can_run(pool, level)
+  claim can_start(best, rest, level)
+  decreases pool.size
+
+  prove every at in 0..pool.size {
+    if can_start(pool[at], pool.without(at), level) { can_start(best, rest, level) }
+  } by {
+    spec first = pool[at]
+    if first == best {
+      order_is_ignored(pool.without(at), rest, level + first.change)
+    } else {
+      if rest.find(first) is some(place) {
+        best_can_start(best, rest.without(place), pool.without(at), level + first.change)
+
+        // It's now second, so one more swap brings it to the front.
+        swap_is_safe(first, best, level)
+        prove can_start(rest[place], rest.without(place), level + best.change)
+      }
+    }
+  }
+}
+
+proof fn swap_is_safe(first: Block, second: Block, level: Int) {
+  require not outranks(first, second), first.demand <= level, second.demand <= level + first.change
+  claim second.demand <= level and first.demand <= level + second.change
+}
+
+pub proof fn start_is_a_run(first: Block, rest: [Block], pool: [Block], level: Int) {
+  require is_permutation(pool, rest + [first]), can_start(first, rest, level)
+  claim can_run(pool, level)
+
+  prove (rest + [first]).without(rest.size) == rest and (rest + [first])[rest.size] == first
+
+  order_is_ignored(rest + [first], pool, level)
+}
+
+pub proof fn order_is_ignored(pool: [Block], shuffled: [Block], level: Int) {
+  require is_permutation(pool, shuffled), can_run(pool, level)
+  claim can_run(shuffled, level)
+  decreases pool.size
+
+  prove every at in 0..pool.size {
+    if can_start(pool[at], pool.without(at), level) { can_run(shuffled, level) }
+  } by {
+    if shuffled.find(pool[at]) is some(place) {
+      order_is_ignored(pool.without(at), shuffled.without(place), level + pool[at].change)
+    }
+  }
+}
+
+spec fn place_of_best(pool: [Block]) -> Int {
+  require pool.size > 0
+  claim 0 <= result < pool.size and is_best(pool[result], pool)
+
+  last = pool.size - 1
+  if last == 0 { return 0 }
+  earlier = place_of_best(pool[..last])
+  if outranks(pool[last], pool[earlier]) { last } else { earlier }
+}
