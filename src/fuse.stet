@@ -2,8 +2,9 @@
 // the step after it frees more, so the two are fused, and ranked as one block.
 
 import ./block { Block, Rank, outranks }
+import ./forest { Forest, are_left, gathered, held_by, is_fused, marks_for, owner_among }
 import ./links { Links }
-import ./pool { stands_for }
+import ./pool { stands_for, sums_up }
 import ./schedule
 import ./stock { Step }
 
@@ -13,6 +14,8 @@ pub fn ranks(steps: [Step], links: Links) -> List<Rank> {
   claim result.size == steps.size
   claim if links.is_empty() {
     every at, step in steps { result[at] == Block.of(step).rank() }
+  } else {
+    any grown: Forest { grown.explains(result, steps, links) }
   }
 
   claim never panics
@@ -25,38 +28,89 @@ pub fn ranks(steps: [Step], links: Links) -> List<Rank> {
   // For each step, its block and those that follow, until a step before it takes them over. If a
   // step follows several, the last of those in the draft takes it, so nothing is counted twice.
   var blocks_from = List.filled_by(steps.size, _ => Heap<Block>())
+  spec owners = links.before.map(before => owner_among(before, draft))
+  spec var piles = contents(blocks_from)
   for at, step in reverse draft {
-    invariant are_heaps(blocks_from)
+    invariant found.size == steps.size
+    invariant are_heaps(blocks_from) and are_left(contents(blocks_from), at, draft, owners, piles)
+    invariant every done in draft[at..] { is_fused(done, owners, piles, found, steps) }
     invariant total_weight(blocks_from) <= (draft.size - at) * (1 << 63)
 
+    proof forest.takes_its_own(contents(blocks_from), at, draft, owners, piles, links)
     var blocks = take_over(edit blocks_from, links.after[step])
-    first = absorb(Block.of(steps[step]), edit blocks)
-    found[step] = first.rank()
-    blocks.push(first, outranks)
+    spec held = blocks.items()
+    rank = put_in_front(Block.of(steps[step]), edit blocks)
+    proof pool.held_order_is_ignored(
+      blocks.items(),
+      rank,
+      Block.of(steps[step]),
+      held,
+      held_by(step, owners, piles),
+    )
+    proof forest.one_more_is_fused(draft[at..], blocks.items(), rank, owners, piles, found, steps)
+    spec piles = piles.with_item_at(step, blocks.items())
+    found[step] = rank
     blocks_from[step] = blocks
   }
 
+  prove Forest { draft, owners, piles }.explains(found, steps, links)
   found
 }
 
 // Empties these steps' heaps into one.
 fn take_over(edit blocks_from: List<Heap<Block>>, steps: [Size]) -> Heap<Block> {
+  spec piles = contents(old blocks_from)
+  spec count = (old blocks_from).size
+
   proved require every step in steps { step < blocks_from.size }
   proved require are_heaps(blocks_from)
   claim are_heaps(blocks_from) and is_heap(result.items(), outranks)
-  claim blocks_from.size == (old blocks_from).size
+  claim is_permutation(result.items(), gathered(piles, marks_for(steps, count)))
+  claim blocks_from.size == count and every step in 0..count {
+    blocks_from[step].items() == if steps.has(step) { [] } else { piles[step] }
+  }
+
   claim weight_of(result) + total_weight(blocks_from) == total_weight(old blocks_from)
   claim never panics
 
   var blocks = Heap<Block>()
-  for step in steps {
+  proof forest.gathers_nothing(piles, marks_for(steps[..0], count))
+  for at, step in steps {
     invariant are_heaps(blocks_from) and is_heap(blocks.items(), outranks)
+    invariant is_permutation(blocks.items(), gathered(piles, marks_for(steps[..at], count)))
+    invariant blocks_from.size == count and every other in 0..count {
+      blocks_from[other].items() == if steps[..at].has(other) { [] } else { piles[other] }
+    }
+
     invariant weight_of(blocks) + total_weight(blocks_from) == total_weight(old blocks_from)
+
+    spec (marks, more) = (marks_for(steps[..at], count), marks_for(steps[..at + 1], count))
+    proof if marks[step] {
+      prove more == marks
+    } else {
+      forest.gathers_one_more(piles, marks, more, step)
+    }
 
     merge(edit blocks, replace(edit blocks_from[step], Heap()))
   }
 
   blocks
+}
+
+// Adds a block that all the others have to follow, and returns its rank once it's fused.
+fn put_in_front(first: Block, edit blocks: Heap<Block>) -> Rank {
+  proved require is_heap(blocks.items(), outranks)
+  proved require first.weight() + weight_of(blocks) <= i128.max_value()
+  claim is_heap(blocks.items(), outranks)
+  claim sums_up(blocks.items(), result, first, (old blocks).items())
+  claim weight_of(blocks) <= first.weight() + weight_of(old blocks)
+  claim never panics
+
+  fused = absorb(first, edit blocks)
+  spec left = blocks.items()
+  blocks.push(fused, outranks)
+  proof pool.release_is_safe(blocks.items(), fused, left, first, (old blocks).items())
+  fused.rank()
 }
 
 // Fuses a block with those that it holds back, from the best, until it outranks all that are left.
@@ -103,6 +157,8 @@ fn merge(edit blocks: Heap<Block>, take more: Heap<Block>) {
     blocks.push(each, outranks)
   }
 }
+
+spec fn contents(heaps: [Heap<Block>]) -> List<List<Block>> { heaps.map(blocks => blocks.items()) }
 
 spec fn are_heaps(heaps: [Heap<Block>]) -> Bool {
   every blocks in heaps { is_heap(blocks.items(), outranks) }

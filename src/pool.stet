@@ -1,7 +1,7 @@
 // Proofs about a pool, which is some blocks that may run in any order. They show that fusing a
 // block with the best one that it holds back neither costs nor saves any reserve.
 
-import ./block { Block, outranks }
+import ./block { Block, Rank, outranks }
 
 // Whether the pool can run from this level, in some order, without running short.
 pub spec fn can_run(pool: [Block], level: Int) -> Bool {
@@ -49,6 +49,75 @@ spec fn stands_for_in(
   Setting { others, level } = setting
   (if can_lead(first, held, others, level) { can_lead(fused, left, others, level) })
     and if can_start(fused, others + left, level) { can_start(first, others + held, level) }
+}
+
+// Whether a pool can take the place of `first` and the blocks that it holds back. It never needs
+// more than they do, and it needs no less if nothing else has a better rank than this, its best.
+pub spec fn sums_up(pool: [Block], rank: Rank, first: Block, held: [Block]) -> Bool {
+  none_is_before(pool, rank)
+    and every setting: Setting { sums_up_in(setting, pool, rank, first, held) }
+}
+
+pub spec fn sums_up_in(
+  setting: Setting,
+  pool: [Block],
+  rank: Rank,
+  first: Block,
+  held: [Block],
+) -> Bool {
+  Setting { others, level } = setting
+  if can_start(first, others + held, level) {
+    can_run(others + pool, level)
+  } else {
+    not (none_is_before(others, rank) and can_run(others + pool, level))
+  }
+}
+
+pub spec fn none_is_before(pool: [Block], rank: Rank) -> Bool {
+  every each in pool { not each.rank().is_before(rank) }
+}
+
+// Once a block outranks all that it holds back, they needn't be held, since it would go first
+// anyway.
+pub proof fn release_is_safe(
+  pool: [Block],
+  fused: Block,
+  left: [Block],
+  first: Block,
+  held: [Block],
+) {
+  require stands_for(fused, left, first, held), is_best(fused, left)
+  require is_permutation(pool, left + [fused])
+  claim sums_up(pool, fused.rank(), first, held)
+
+  prove every setting: Setting { sums_up_in(setting, pool, fused.rank(), first, held) } by {
+    Setting { others, level } = setting
+    prove stands_for_in(setting, fused, left, first, held)
+    if can_start(first, others + held, level) { lead_is_a_run(fused, left, others, pool, level) }
+    if none_is_before(others, fused.rank()) and can_run(others + pool, level) {
+      best_can_start(fused, others + left, others + pool, level)
+    }
+  }
+}
+
+proof fn lead_is_a_run(first: Block, held: [Block], others: [Block], pool: [Block], level: Int) {
+  require is_permutation(pool, held + [first]), can_lead(first, held, others, level)
+  claim can_run(others + pool, level)
+  decreases others.size
+
+  if can_start(first, others + held, level) {
+    start_is_a_run(first, others + held, others + pool, level)
+  }
+
+  prove every at in 0..others.size {
+    if others[at].demand <= level
+        and can_lead(first, held, others.without(at), level + others[at].change) {
+      can_run(others + pool, level)
+    }
+  } by {
+    lead_is_a_run(first, held, others.without(at), pool, level + others[at].change)
+    start_is_a_run(others[at], others.without(at) + pool, others + pool, level)
+  }
 }
 
 // Whether `fused` is `first` and then `next`, which is at least as good as it and all that's left.
@@ -161,6 +230,27 @@ pub proof fn order_is_ignored(pool: [Block], shuffled: [Block], level: Int) {
   } by {
     if shuffled.find(pool[at]) is some(place) {
       order_is_ignored(pool.without(at), shuffled.without(place), level + pool[at].change)
+    }
+  }
+}
+
+pub proof fn held_order_is_ignored(
+  pool: [Block],
+  rank: Rank,
+  first: Block,
+  held: [Block],
+  shuffled: [Block],
+) {
+  require sums_up(pool, rank, first, held), is_permutation(held, shuffled)
+  claim sums_up(pool, rank, first, shuffled)
+
+  prove every setting: Setting { sums_up_in(setting, pool, rank, first, shuffled) } by {
+    Setting { others, level } = setting
+    spec after = level + first.change
+    prove sums_up_in(setting, pool, rank, first, held)
+    if can_run(others + held, after) { order_is_ignored(others + held, others + shuffled, after) }
+    if can_run(others + shuffled, after) {
+      order_is_ignored(others + shuffled, others + held, after)
     }
   }
 }
