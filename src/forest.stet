@@ -3,8 +3,8 @@
 
 import ./block { Block, Rank }
 import ./links { Links }
-import ./pool { sums_up }
-import ./schedule { is_held_back, keeps_links }
+import ./pool { none_is_before, sums_up }
+import ./schedule { is_complete, is_held_back, keeps_links }
 import ./stock { Step }
 
 pub spec data Forest {
@@ -24,6 +24,43 @@ pub spec fn Forest.explains(self, ranks: [Rank], steps: [Step], links: Links) ->
     })
     and are_owners(@owners, @draft, links)
     and every step in @draft { is_fused(step, @owners, @piles, ranks, steps) }
+}
+
+// Whether every step is fused, and was only taken over by one that's linked before it.
+pub spec fn Forest.is_whole(self, ranks: [Rank], steps: [Step], links: Links) -> Bool {
+  links.before.size == steps.size
+    and @owners.size == steps.size
+    and @piles.size == steps.size
+    and ranks.size == steps.size
+    and (every step, owner in @owners {
+      if owner is some(taker) { links.before[step].has(taker) }
+    })
+    and every step in 0..steps.size { is_fused(step, @owners, @piles, ranks, steps) }
+}
+
+// With no links nothing is fused, and each step is a tree by itself.
+pub spec fn unfused(steps: [Step]) -> Forest {
+  Forest {
+    draft: [],
+    owners: steps.map(_ => owner_among([], [])),
+    piles: steps.map(step => pile_of(step)),
+  }
+}
+
+spec fn pile_of(step: Step) -> List<Block> { [Block.of(step)] }
+
+pub proof fn unfused_is_whole(ranks: [Rank], steps: [Step], links: Links) {
+  require links.before.size == steps.size, ranks.size == steps.size
+  require every at, step in steps { ranks[at] == Block.of(step).rank() }
+  claim unfused(steps).is_whole(ranks, steps, links)
+
+  Forest { owners, piles, .. } = unfused(steps)
+  prove every step in 0..steps.size { is_fused(step, owners, piles, ranks, steps) } by {
+    spec alone = Block.of(steps[step])
+    gathers_nothing(piles, owners.map(owner => owner == step))
+    spec held = held_by(step, owners, piles)
+    pool.release_is_safe(piles[step], alone, held, alone, held)
+  }
 }
 
 // Whether a step's pile and rank sum up the step itself and the piles that it took over.
@@ -182,4 +219,26 @@ pub proof fn gathers_one_more(piles: [List<Block>], marks: [Bool], more: [Bool],
   claim is_permutation(gathered(piles, more), gathered(piles, marks) + (piles.get(at) else []))
 
   if piles.size > 0 { gathers_one_more(piles[..piles.size - 1], marks, more, at) }
+}
+
+pub proof fn gathers_both(piles: [List<Block>], these: [Bool], those: [Bool], both: [Bool]) {
+  require these.size == both.size, those.size == both.size
+  require every at in 0..both.size {
+    both[at] == (these[at] or those[at]) and not (these[at] and those[at])
+  }
+
+  claim is_permutation(gathered(piles, both), gathered(piles, these) + gathered(piles, those))
+
+  if piles.size > 0 { gathers_both(piles[..piles.size - 1], these, those, both) }
+}
+
+pub proof fn gathers_none_before(piles: [List<Block>], marks: [Bool], rank: Rank) {
+  require piles.size <= marks.size
+  require every at, pile in piles {
+    if marks[at] { none_is_before(pile, rank) }
+  }
+
+  claim none_is_before(gathered(piles, marks), rank)
+
+  if piles.size > 0 { gathers_none_before(piles[..piles.size - 1], marks, rank) }
 }

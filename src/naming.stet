@@ -3,21 +3,17 @@
 
 import ./block { Block, Rank }
 import ./cycle { goes_round }
-import ./exchange { is_by_rank }
 import ./links { Links, is_cycle, keeps_chains }
-import ./schedule { is_best_first, is_best_next, is_held_back, keeps_links }
-import ./stock { Step, keeps_ties }
-
-// Whether `order` is the steps that have these numbers.
-spec fn is_numbered(order: [Step], numbers: [Size], steps: [Step]) -> Bool {
-  order.size == numbers.size
-    and every at, number in numbers { number < steps.size and order[at] == steps[number] }
-}
+import ./schedule { is_best_first, is_best_next, is_complete, is_held_back, keeps_links }
+import ./stock { Step, is_numbered, keeps_ties }
 
 pub proof fn has_every_step(order: [Step], numbers: [Size], steps: [Step]) {
   require is_numbered(order, numbers, steps), numbers.all_distinct(number => number)
   require numbers.size >= steps.size
   claim is_permutation(order, steps)
+  claim every step in 0..steps.size {
+    any number in numbers { number == step }
+  }
 
   pigeonhole_in_range(numbers, number => number, 0, steps.size)
   if steps.first() is some(spare) {
@@ -57,7 +53,41 @@ pub proof fn chains_are_kept(
   claim keeps_chains(order, chains)
 }
 
-pub proof fn free_steps_are_sorted(
+// The numbers of some steps, in a caller's own order.
+pub spec fn numbers_of(order: [Step], steps: [Step]) -> [Size] {
+  require steps.size <= 1 << 56
+
+  order.map(step => steps.find(step) else 0)
+}
+
+pub proof fn any_order_is_numbered(
+  order: [Step],
+  steps: [Step],
+  chains: [List<Text>],
+  links: Links,
+) {
+  spec numbers = numbers_of(order, steps)
+
+  require links.matches(steps, chains), steps.all_distinct(step => step.name)
+  require is_permutation(order, steps), keeps_chains(order, chains)
+
+  claim is_numbered(order, numbers, steps) and is_complete(numbers, links)
+
+  permutation_distinct(order, steps, step => step.name)
+  prove is_numbered(order, numbers, steps)
+  prove numbers.all_distinct(number => number)
+  prove every step in 0..steps.size { numbers.has(step) } by {
+    if order.find(steps[step]) is some(at) { prove numbers[at] == step }
+  }
+
+  prove every at, step in numbers {
+    every earlier in links.before[step] { numbers[..at].has(earlier) }
+  } by {
+    if numbers.find(earlier) is some(sooner) { prove sooner < at }
+  }
+}
+
+pub proof fn ties_are_kept(
   order: [Step],
   numbers: [Size],
   steps: [Step],
@@ -67,7 +97,7 @@ pub proof fn free_steps_are_sorted(
   require is_numbered(order, numbers, steps), numbers.all_distinct(number => number)
   require links.is_empty(), is_best_first(numbers, links, ranks), ranks.size == steps.size
   require every at, step in steps { ranks[at] == Block.of(step).rank() }
-  claim is_by_rank(order) and keeps_ties(order, steps)
+  claim keeps_ties(order, steps)
 
   prove every later in 0..order.size {
     every earlier in 0..later {

@@ -1,8 +1,9 @@
 // Chooses the order of the steps, before any level is worked out.
 
 import ./cycle
-import ./exchange
+import ./forest
 import ./fuse
+import ./least
 import ./links { Links, is_cycle, is_repeated, is_unknown, keeps_chains, names_are_valid }
 import ./naming
 import ./problem { Problem }
@@ -61,9 +62,7 @@ pub fn choose(steps: [Step], chains: [List<Text>]) -> List<Step> fails Problem {
   proof naming.has_every_step(order, numbers, steps)
   proof naming.chains_are_kept(order, numbers, steps, chains, links)
   prove if chains.is_empty() { links.is_empty() }
-  proof if chains.is_empty() {
-    naming.free_steps_are_sorted(order, numbers, steps, links, ranks)
-  }
+  proof if chains.is_empty() { naming.ties_are_kept(order, numbers, steps, links, ranks) }
 
   prove every other: List<Step> {
     every reserve: Int {
@@ -72,7 +71,19 @@ pub fn choose(steps: [Step], chains: [List<Text>]) -> List<Step> fails Problem {
       }
     }
   } by {
-    exchange.by_rank_is_best(order, other, reserve)
+    naming.any_order_is_numbered(other, steps, chains, links)
+    forest.unfused_is_whole(ranks, steps, links)
+    least.best_first_needs_least(
+      order,
+      numbers,
+      other,
+      naming.numbers_of(other, steps),
+      reserve,
+      forest.unfused(steps),
+      ranks,
+      steps,
+      links,
+    )
   }
 
   order

@@ -77,6 +77,28 @@ pub spec fn none_is_before(pool: [Block], rank: Rank) -> Bool {
   every each in pool { not each.rank().is_before(rank) }
 }
 
+// The same, of a whole pool before and after `first` runs, however its blocks are listed.
+pub proof fn pile_is_traded(
+  now: [Block],
+  next: [Block],
+  others: [Block],
+  level: Int,
+  pile: [Block],
+  rank: Rank,
+  first: Block,
+  held: [Block],
+) {
+  require sums_up(pile, rank, first, held)
+  require is_permutation(now, others + pile), is_permutation(next, others + held)
+  claim if can_start(first, next, level) { can_run(now, level) }
+  claim if can_run(now, level) and none_is_before(now, rank) { can_start(first, next, level) }
+
+  prove sums_up_in(Setting { others, level }, pile, rank, first, held)
+
+  run_alike(now, others + pile, level)
+  run_alike(next, others + held, level + first.change)
+}
+
 // Once a block outranks all that it holds back, they needn't be held, since it would go first
 // anyway.
 pub proof fn release_is_safe(
@@ -220,7 +242,15 @@ pub proof fn start_is_a_run(first: Block, rest: [Block], pool: [Block], level: I
   order_is_ignored(rest + [first], pool, level)
 }
 
-pub proof fn order_is_ignored(pool: [Block], shuffled: [Block], level: Int) {
+proof fn run_alike(pool: [Block], shuffled: [Block], level: Int) {
+  require is_permutation(pool, shuffled)
+  claim can_run(pool, level) == can_run(shuffled, level)
+
+  if can_run(pool, level) { order_is_ignored(pool, shuffled, level) }
+  if can_run(shuffled, level) { order_is_ignored(shuffled, pool, level) }
+}
+
+proof fn order_is_ignored(pool: [Block], shuffled: [Block], level: Int) {
   require is_permutation(pool, shuffled), can_run(pool, level)
   claim can_run(shuffled, level)
   decreases pool.size
@@ -246,12 +276,8 @@ pub proof fn held_order_is_ignored(
 
   prove every setting: Setting { sums_up_in(setting, pool, rank, first, shuffled) } by {
     Setting { others, level } = setting
-    spec after = level + first.change
     prove sums_up_in(setting, pool, rank, first, held)
-    if can_run(others + held, after) { order_is_ignored(others + held, others + shuffled, after) }
-    if can_run(others + shuffled, after) {
-      order_is_ignored(others + shuffled, others + held, after)
-    }
+    run_alike(others + held, others + shuffled, level + first.change)
   }
 }
 

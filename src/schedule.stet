@@ -100,6 +100,11 @@ pub spec fn keeps_links(order: [Size], links: Links) -> Bool {
   }
 }
 
+// Whether every step is here once, and after all the steps that are linked before it.
+pub spec fn is_complete(order: [Size], links: Links) -> Bool {
+  keeps_links(order, links) and every step in 0..links.before.size { order.has(step) }
+}
+
 pub spec fn is_held_back(step: Int, links: Links, done: [Size]) -> Bool {
   0 <= step < links.before.size and any earlier in links.before[step] { not done.has(earlier) }
 }

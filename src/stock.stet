@@ -58,3 +58,9 @@ pub spec fn runs_before(order: [Step], earlier: Text, later: Text) -> Bool {
     order[b].name == later and any a in 0..b { order[a].name == earlier }
   }
 }
+
+// Whether `order` is the steps that have these numbers.
+pub spec fn is_numbered(order: [Step], numbers: [Size], steps: [Step]) -> Bool {
+  order.size == numbers.size
+    and every at, number in numbers { number < steps.size and order[at] == steps[number] }
+}
