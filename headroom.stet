@@ -3,7 +3,7 @@
 
 pub module
 
-import ./src/links { is_cycle, is_repeated, is_unknown, keeps_chains, names_are_valid }
+import ./src/links { chains_join, is_cycle, is_repeated, is_unknown, keeps_chains, names_are_valid }
 import ./src/ordering
 import ./src/problem
 import ./src/report
@@ -31,6 +31,19 @@ pub fn plan(steps: [Step], chains: [List<Text>] = []) -> Plan fails Problem {
       if succeeds
           and chains.is_empty()
           and is_permutation(other, steps)
+          and is_enough(other, reserve) {
+        result.reserve <= reserve
+      }
+    }
+  }
+
+  // Nor does any that keeps the chains, unless they join.
+  claim every other: List<Step> {
+    every reserve: Int {
+      if succeeds
+          and not chains_join(steps, chains)
+          and is_permutation(other, steps)
+          and keeps_chains(other, chains)
           and is_enough(other, reserve) {
         result.reserve <= reserve
       }

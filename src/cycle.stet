@@ -1,17 +1,14 @@
 // Explains why a schedule left some steps out.
 
 import ./links { Links }
-import ./schedule { is_held_back }
+import ./schedule { is_finished }
 
 // Finds steps of which each is linked before the next, and the last before the first. A step that
 // was left out waits for another that was, so going back from one has to come round in a circle.
 pub fn find(links: Links, scheduled: [Size]) -> List<Size> {
   proved require scheduled.size < links.before.size
   proved require every step in scheduled { step < links.before.size }
-  proved require every step in 0..links.before.size {
-    scheduled.has(step) or is_held_back(step, links, scheduled)
-  }
-
+  proved require is_finished(scheduled, links)
   claim goes_round(result, links)
   claim never panics
 

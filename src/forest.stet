@@ -4,7 +4,7 @@
 import ./block { Block, Rank }
 import ./links { Links }
 import ./pool { none_is_before, sums_up }
-import ./schedule { is_complete, is_held_back, keeps_links }
+import ./schedule { is_finished, keeps_links }
 import ./stock { Step }
 
 pub spec data Forest {
@@ -19,9 +19,7 @@ pub spec data Forest {
 // Whether the ranks came from fusing all the steps that can run.
 pub spec fn Forest.explains(self, ranks: [Rank], steps: [Step], links: Links) -> Bool {
   keeps_links(@draft, links)
-    and (every step in 0..links.before.size {
-      @draft.has(step) or is_held_back(step, links, @draft)
-    })
+    and is_finished(@draft, links)
     and are_owners(@owners, @draft, links)
     and every step in @draft { is_fused(step, @owners, @piles, ranks, steps) }
 }
@@ -152,6 +150,7 @@ pub proof fn takes_its_own(
     if owners[later] == step { links.after[step].has(later) }
   }
 
+  prove every earlier in links.before[step] { not draft[at..].has(earlier) }
   prove not draft[at + 1..].has(step)
   gathers_the_same(
     heaps,

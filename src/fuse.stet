@@ -12,12 +12,7 @@ import ./stock { Step }
 pub fn ranks(steps: [Step], links: Links) -> List<Rank> {
   require links.before.size == steps.size
   claim result.size == steps.size
-  claim if links.is_empty() {
-    every at, step in steps { result[at] == Block.of(step).rank() }
-  } else {
-    any grown: Forest { grown.explains(result, steps, links) }
-  }
-
+  claim are_fused(result, steps, links)
   claim never panics
 
   var found = steps.map(step => Block.of(step).rank())
@@ -156,6 +151,16 @@ fn merge(edit blocks: Heap<Block>, take more: Heap<Block>) {
 
     blocks.push(each, outranks)
   }
+}
+
+// Whether each rank sums up its step and those that it holds back. With no links, there are none.
+pub spec fn are_fused(found: [Rank], steps: [Step], links: Links) -> Bool {
+  found.size == steps.size
+    and if links.is_empty() {
+      every at, step in steps { found[at] == Block.of(step).rank() }
+    } else {
+      any grown: Forest { grown.explains(found, steps, links) }
+    }
 }
 
 spec fn contents(heaps: [Heap<Block>]) -> List<List<Block>> { heaps.map(blocks => blocks.items()) }

@@ -8,11 +8,13 @@ import ./block { Block, Rank }
 import ./forest { Forest, gathered, held_by, is_fused }
 import ./links { Links }
 import ./pool { can_run, none_is_before }
-import ./schedule { is_best_first, is_best_next, is_complete, is_held_back }
+import ./schedule {
+  agree_at_joins, is_best_first, is_best_next, is_complete, is_held_back, precedes,
+}
 import ./stock { Step, is_enough, is_numbered, level_after }
 
 // A reserve that's enough for any order that keeps the links is enough for the best-first one.
-pub proof fn best_first_needs_least(
+pub proof fn best_first_wins(
   order: [Step],
   numbers: [Size],
   other: [Step],
@@ -43,7 +45,44 @@ pub spec fn owners_go_last(order: [Size], owners: [Size?], links: Links) -> Bool
   }
 }
 
-pub spec fn is_released(owner: Size?, done: [Size]) -> Bool {
+// A step's owner is the last before it in the draft, and so in any order that agrees with that.
+pub proof fn forest_suits(
+  order: [Size],
+  grown: Forest,
+  ranks: [Rank],
+  steps: [Step],
+  links: Links,
+) {
+  require grown.explains(ranks, steps, links), is_complete(order, links)
+  require links.before.size == steps.size, steps.size > 0
+  claim grown.is_whole(ranks, steps, links) and is_complete(grown.draft, links)
+  claim if agree_at_joins(order, grown.draft, links) { owners_go_last(order, grown.owners, links) }
+
+  schedule.reaches_as_far(grown.draft, order, order.size, links)
+  prove is_complete(grown.draft, links)
+  prove every step, owner in grown.owners {
+    every earlier in links.before[step] {
+      owner is some(taker) and (earlier == taker or precedes(grown.draft, earlier, taker))
+    }
+  }
+
+  if agree_at_joins(order, grown.draft, links) {
+    prove every at in 0..order.size {
+      every step, owner in grown.owners {
+        every earlier in links.before[step] {
+          if is_released(owner, order[..at]) { order[..at].has(earlier) }
+        }
+      }
+    } by {
+      if owner is some(taker) {
+        prove links.before[step].has(taker)
+        if earlier != taker { schedule.has_run_too(order, at, taker, earlier) }
+      }
+    }
+  }
+}
+
+spec fn is_released(owner: Size?, done: [Size]) -> Bool {
   if owner is some(step) { done.has(step) } else { true }
 }
 

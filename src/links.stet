@@ -1,7 +1,7 @@
 // Turns chains of names into links between steps, which are numbered by their place in the input.
 
 import ./problem { Problem }
-import ./stock { Step }
+import ./stock { Step, runs_before }
 
 // For each step, the steps that some chain has just before it, and just after it.
 pub type Links { pub readonly before: List<List<Size>>, pub readonly after: List<List<Size>> }
@@ -107,6 +107,54 @@ pub spec fn keeps_chains(order: [Step], chains: [List<Text>]) -> Bool {
     every b in 0..order.size {
       if any_links(chains, order[a].name, order[b].name) { a < b }
     }
+  }
+}
+
+// Whether some step waits for two others that could run in either order.
+pub spec fn chains_join(steps: [Step], chains: [List<Text>]) -> Bool {
+  any a in steps {
+    any b in steps {
+      share_a_follower(steps, chains, a.name, b.name)
+        and can_run_before(steps, chains, a.name, b.name)
+        and can_run_before(steps, chains, b.name, a.name)
+    }
+  }
+}
+
+pub spec fn share_a_follower(steps: [Step], chains: [List<Text>], a: Text, b: Text) -> Bool {
+  any step in steps {
+    any_links(chains, a, step.name) and any_links(chains, b, step.name)
+  }
+}
+
+pub spec fn can_run_before(
+  steps: [Step],
+  chains: [List<Text>],
+  earlier: Text,
+  later: Text,
+) -> Bool {
+  any order: List<Step> {
+    is_permutation(order, steps)
+      and keeps_chains(order, chains)
+      and runs_before(order, earlier, later)
+  }
+}
+
+// Chains that are separate, or only branch, never have two different steps just before one.
+pub proof fn branches_never_join(steps: [Step], chains: [List<Text>]) {
+  require steps.all_distinct(step => step.name)
+  require every a in steps {
+    every b in steps {
+      if share_a_follower(steps, chains, a.name, b.name) { a.name == b.name }
+    }
+  }
+
+  claim not chains_join(steps, chains)
+
+  prove every order: List<Step> {
+    if is_permutation(order, steps) { order.all_distinct(step => step.name) }
+  } by {
+    permutation_distinct(order, steps, step => step.name)
   }
 }
 

@@ -3,9 +3,11 @@
 
 import ./block { Block, Rank }
 import ./cycle { goes_round }
-import ./links { Links, is_cycle, keeps_chains }
-import ./schedule { is_best_first, is_best_next, is_complete, is_held_back, keeps_links }
-import ./stock { Step, is_numbered, keeps_ties }
+import ./links { Links, can_run_before, chains_join, is_cycle, keeps_chains, share_a_follower }
+import ./schedule {
+  agree_at_joins, is_best_first, is_best_next, is_complete, is_finished, keeps_links, precedes,
+}
+import ./stock { Step, is_numbered, keeps_ties, runs_before }
 
 pub proof fn has_every_step(order: [Step], numbers: [Size], steps: [Step]) {
   require is_numbered(order, numbers, steps), numbers.all_distinct(number => number)
@@ -87,6 +89,61 @@ pub proof fn any_order_is_numbered(
   }
 }
 
+pub proof fn schedules_agree(
+  one: [Size],
+  other: [Size],
+  steps: [Step],
+  chains: [List<Text>],
+  links: Links,
+) {
+  require links.matches(steps, chains), not chains_join(steps, chains)
+  require is_complete(one, links), is_complete(other, links)
+  claim agree_at_joins(one, other, links)
+
+  prove every step in 0..steps.size {
+    every a in links.before[step] {
+      every b in links.before[step] { not (precedes(one, a, b) and precedes(other, b, a)) }
+    }
+  } by {
+    schedule_is_an_order(one, a, b, steps, chains, links)
+    schedule_is_an_order(other, b, a, steps, chains, links)
+    prove share_a_follower(steps, chains, steps[a].name, steps[b].name)
+  }
+}
+
+proof fn schedule_is_an_order(
+  numbers: [Size],
+  earlier: Size,
+  later: Size,
+  steps: [Step],
+  chains: [List<Text>],
+  links: Links,
+) {
+  require links.matches(steps, chains),
+    is_complete(numbers, links),
+    precedes(numbers, earlier, later)
+  claim can_run_before(steps, chains, steps[earlier].name, steps[later].name)
+
+  spec order = numbers.map(number => steps[number])
+  pigeonhole(range_list(0, steps.size), step => step, numbers.map(number => Int(number)))
+  has_every_step(order, numbers, steps)
+  chains_are_kept(order, numbers, steps, chains, links)
+  prove runs_before(order, steps[earlier].name, steps[later].name)
+}
+
+pub proof fn no_chains_make_no_links(steps: [Step], chains: [List<Text>], links: Links) {
+  require links.matches(steps, chains), chains.is_empty()
+  claim links.is_empty()
+
+  prove every before in links.before { before.is_empty() } by {
+    if before.first() is some(earlier) { prove before.has(earlier) }
+  }
+
+  prove every step in 0..steps.size { links.after[step].is_empty() } by {
+    if links.after[step].first() is some(later) { prove links.before[later].has(step) }
+  }
+}
+
 pub proof fn ties_are_kept(
   order: [Step],
   numbers: [Size],
@@ -132,7 +189,7 @@ pub proof fn nothing_is_left_out(
   valid: [Step],
 ) {
   require links.matches(steps, chains), is_permutation(valid, steps), keeps_chains(valid, chains)
-  require every step in 0..steps.size { numbers.has(step) or is_held_back(step, links, numbers) }
+  require is_finished(numbers, links)
   claim numbers.size >= steps.size
 
   prove every step in 0..steps.size { numbers.has(step) } by {
@@ -155,7 +212,7 @@ proof fn is_reached(
   at: Int,
 ) {
   require links.matches(steps, chains), is_permutation(valid, steps), keeps_chains(valid, chains)
-  require every other in 0..steps.size { numbers.has(other) or is_held_back(other, links, numbers) }
+  require is_finished(numbers, links)
   require 0 <= step < steps.size, 0 <= at < valid.size, valid[at] == steps[step]
   claim numbers.has(step)
   decreases at

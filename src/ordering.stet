@@ -1,14 +1,17 @@
 // Chooses the order of the steps, before any level is worked out.
 
+import ./block { Rank }
 import ./cycle
-import ./forest
-import ./fuse
+import ./forest { Forest }
+import ./fuse { are_fused }
 import ./least
-import ./links { Links, is_cycle, is_repeated, is_unknown, keeps_chains, names_are_valid }
+import ./links {
+  Links, chains_join, is_cycle, is_repeated, is_unknown, keeps_chains, names_are_valid,
+}
 import ./naming
 import ./problem { Problem }
-import ./schedule
-import ./stock { Step, is_enough, keeps_ties }
+import ./schedule { is_best_first, is_complete }
+import ./stock { Step, is_enough, is_numbered, keeps_ties }
 
 // `plan` in headroom.stet says what these claims mean.
 pub fn choose(steps: [Step], chains: [List<Text>]) -> List<Step> fails Problem {
@@ -16,17 +19,7 @@ pub fn choose(steps: [Step], chains: [List<Text>]) -> List<Step> fails Problem {
     is_permutation(result, steps) and keeps_chains(result, chains)
   }
 
-  claim every other: List<Step> {
-    every reserve: Int {
-      if succeeds
-          and chains.is_empty()
-          and is_permutation(other, steps)
-          and is_enough(other, reserve) {
-        is_enough(result, reserve)
-      }
-    }
-  }
-
+  claim if succeeds and not chains_join(steps, chains) { needs_least(result, steps, chains) }
   claim if succeeds and chains.is_empty() { keeps_ties(result, steps) }
   claim (fails :duplicate_name(_) or fails :unknown_step(_)) == not names_are_valid(steps, chains)
   claim if fails :duplicate_name(name) { is_repeated(steps, name) }
@@ -61,30 +54,67 @@ pub fn choose(steps: [Step], chains: [List<Text>]) -> List<Step> fails Problem {
   order = numbers.map(number => steps[number])
   proof naming.has_every_step(order, numbers, steps)
   proof naming.chains_are_kept(order, numbers, steps, chains, links)
-  prove if chains.is_empty() { links.is_empty() }
-  proof if chains.is_empty() { naming.ties_are_kept(order, numbers, steps, links, ranks) }
+  proof if chains.is_empty() {
+    naming.no_chains_make_no_links(steps, chains, links)
+    naming.ties_are_kept(order, numbers, steps, links, ranks)
+  }
 
-  prove every other: List<Step> {
+  proof if not chains_join(steps, chains) {
+    no_order_needs_less(order, numbers, ranks, steps, chains, links)
+  }
+
+  order
+}
+
+// Whether a reserve that's enough for any order that keeps the chains is enough for this one.
+spec fn needs_least(order: [Step], steps: [Step], chains: [List<Text>]) -> Bool {
+  every other: List<Step> {
     every reserve: Int {
-      if chains.is_empty() and is_permutation(other, steps) and is_enough(other, reserve) {
+      if is_permutation(other, steps)
+          and keeps_chains(other, chains)
+          and is_enough(other, reserve) {
+        is_enough(order, reserve)
+      }
+    }
+  }
+}
+
+proof fn no_order_needs_less(
+  order: [Step],
+  numbers: [Size],
+  ranks: [Rank],
+  steps: [Step],
+  chains: [List<Text>],
+  links: Links,
+) {
+  require links.matches(steps, chains),
+    names_are_valid(steps, chains),
+    not chains_join(steps, chains)
+  require are_fused(ranks, steps, links), is_best_first(numbers, links, ranks)
+  require is_numbered(order, numbers, steps), is_complete(numbers, links)
+  claim every other: List<Step> {
+    every reserve: Int {
+      if is_permutation(other, steps)
+          and keeps_chains(other, chains)
+          and is_enough(other, reserve) {
         is_enough(order, reserve)
       }
     }
   } by {
+    spec theirs = naming.numbers_of(other, steps)
     naming.any_order_is_numbered(other, steps, chains, links)
-    forest.unfused_is_whole(ranks, steps, links)
-    least.best_first_needs_least(
-      order,
-      numbers,
-      other,
-      naming.numbers_of(other, steps),
-      reserve,
-      forest.unfused(steps),
-      ranks,
-      steps,
-      links,
-    )
+    if links.is_empty() {
+      spec bare = forest.unfused(steps)
+      forest.unfused_is_whole(ranks, steps, links)
+      least.best_first_wins(order, numbers, other, theirs, reserve, bare, ranks, steps, links)
+    } else {
+      prove every grown: Forest {
+        if grown.explains(ranks, steps, links) { is_enough(order, reserve) }
+      } by {
+        least.forest_suits(numbers, grown, ranks, steps, links)
+        naming.schedules_agree(numbers, grown.draft, steps, chains, links)
+        least.best_first_wins(order, numbers, other, theirs, reserve, grown, ranks, steps, links)
+      }
+    }
   }
-
-  order
 }

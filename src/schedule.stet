@@ -14,7 +14,7 @@ fn goes_first(a: Candidate, b: Candidate) -> Bool {
 pub fn best_first(links: Links, ranks: [Rank]) -> List<Size> {
   require ranks.size == links.before.size
   claim keeps_links(result, links)
-  claim every step in 0..ranks.size { result.has(step) or is_held_back(step, links, result) }
+  claim is_finished(result, links)
   claim is_best_first(result, links, ranks)
 
   var order = List<Size>(), has_run = List.filled(ranks.size, false)
@@ -103,6 +103,38 @@ pub spec fn keeps_links(order: [Size], links: Links) -> Bool {
 // Whether every step is here once, and after all the steps that are linked before it.
 pub spec fn is_complete(order: [Size], links: Links) -> Bool {
   keeps_links(order, links) and every step in 0..links.before.size { order.has(step) }
+}
+
+// Whether two orders agree on the turns of any two steps that are linked before the same one.
+pub spec fn agree_at_joins(order: [Size], other: [Size], links: Links) -> Bool {
+  every before in links.before {
+    every a in before {
+      every b in before { not (precedes(order, a, b) and precedes(other, b, a)) }
+    }
+  }
+}
+
+pub spec fn precedes(order: [Size], earlier: Size, later: Size) -> Bool {
+  any at in 0..order.size { order[at] == later and order[..at].has(earlier) }
+}
+
+pub proof fn has_run_too(order: [Size], count: Int, step: Size, other: Size) {
+  require 0 <= count <= order.size, order.has(other), not precedes(order, step, other)
+  claim if order[..count].has(step) { order[..count].has(other) }
+}
+
+// Whether no other step could run after these.
+pub spec fn is_finished(order: [Size], links: Links) -> Bool {
+  every step in 0..links.before.size { order.has(step) or is_held_back(step, links, order) }
+}
+
+// A finished schedule has every step that any other reaches.
+pub proof fn reaches_as_far(finished: [Size], other: [Size], count: Int, links: Links) {
+  require is_finished(finished, links), keeps_links(other, links), 0 <= count <= other.size
+  claim every at in 0..count { finished.has(other[at]) }
+  decreases count
+
+  if count > 0 { reaches_as_far(finished, other, count - 1, links) }
 }
 
 pub spec fn is_held_back(step: Int, links: Links, done: [Size]) -> Bool {
