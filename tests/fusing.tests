@@ -19,16 +19,17 @@ test "a chain that adds up to more than an Int is refused without overflow" {
   expect plan(steps, [["a", "b", "c"]]) fails :too_large
 }
 
-// Tries many sets of up to eight steps, and passes their names in a random order. Half of the sets
-// have tiny amounts, so that ranks often tie.
+// In half of the rounds the amounts are tiny, so that ranks often tie.
+fn random_steps(count: Size, round: Int, edit rng: random.Rng) -> List<Step> {
+  limit = if round % 2 == 0 { 3 } else { 30 }
+  List.filled_by(count, at => step("{at}", rng.below(2 * limit), rng.below(2 * limit + 1) - limit))
+}
+
+// Tries many sets of up to eight steps, and passes their names in a random order.
 fn for_random_steps<E>(check: fn([Step], [Text], edit random.Rng) fails E) fails E {
   var rng = random.new(1)
   for round in 0..4000 {
-    limit = if round % 2 == 0 { 3 } else { 30 }
-    steps = List.filled_by(
-      1 + rng.below(8),
-      at => step("{at}", rng.below(2 * limit), rng.below(2 * limit + 1) - limit),
-    )
+    steps = random_steps(1 + rng.below(8), round, edit rng)
     var shuffled = names(steps)
     rng.shuffle(edit shuffled)
     check(steps, shuffled, edit rng)
@@ -66,6 +67,25 @@ test "with chains that branch but never join, no order needs less" {
     )
     expect_smallest(steps, implied + chains)
   })
+}
+
+test "with long chains, separate or branching, no order needs less" {
+  set_time_limit(120s)
+  var rng = random.new(2)
+  for round in 0..300 {
+    steps = random_steps(20 + rng.below(41), round, edit rng)
+    var shuffled = names(steps)
+    rng.shuffle(edit shuffled)
+    var chains = List<List<Text>>.filled(2 + rng.below(2), [])
+    for name in shuffled { chains[rng.below(chains.size)].push(name) }
+    for at in 1..chains.size {
+      if rng.below(2) == 0 and rng.choice(chains[at - 1]) is some(fork) {
+        chains[at].insert(0, fork)
+      }
+    }
+
+    expect_smallest(steps, chains)
+  }
 }
 
 test "chains that join are all kept" {

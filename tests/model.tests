@@ -43,27 +43,32 @@ pub fn expect_accurate(plan: Plan) {
 }
 
 // Finds the smallest reserve of any order that keeps the chains, if one does, by trying each next
-// step from every set of finished ones. A set has a bit for each step.
+// step from every set of finished ones that the chains allow. A set has a bit for each step.
 pub fn smallest_reserve(steps: [Step], chains: [List<Text>] = []) -> Int? {
+  require steps.size < 63
+
   waits_for = steps.map(each => set_before(each.name, steps, chains))
-  var best = List<Int?>.filled(1 << steps.size, none)
-  best[0] = 0
-  for done in 0..best.size {
-    so_far = best[done] else continue
-    var gained = 0
-    for at, next in steps {
-      if has_bit(done, at) { gained += next.change }
+  var best = Map.of_pairs([(0, 0)])
+  for _ in steps {
+    var further = Map<Int, Int>()
+    for done, so_far in best {
+      var gained = 0
+      for at, next in steps {
+        if has_bit(done, at) { gained += next.change }
+      }
+
+      for at, next in steps {
+        if has_bit(done, at) or (waits_for[at] & ~done) != 0 { continue }
+        reserve = max(so_far, max(next.need - gained, -(gained + next.change)))
+        after = done | (1 << at)
+        further[after] = min(further.get(after) else reserve, reserve)
+      }
     }
 
-    for at, next in steps {
-      if has_bit(done, at) or (waits_for[at] & ~done) != 0 { continue }
-      reserve = max(so_far, max(next.need - gained, -(gained + next.change)))
-      after = done | (1 << at)
-      best[after] = min(best[after] else reserve, reserve)
-    }
+    best = further
   }
 
-  best[best.size - 1]
+  best.get((1 << steps.size) - 1)
 }
 
 // The set of steps that some chain has anywhere before this name.
