@@ -1,20 +1,34 @@
 // Plans many steps, with chains in the shapes that could take quadratic time or overflow the stack.
-// An argument changes the number of steps.
+// It checks all of each plan. An argument changes the number of steps.
 
-import headroom { Step }
+import headroom { Plan, Step }
 import random
+import ./support/reference
 
-type Shape = free | short_chains | one_chain | fan_out | fan_in | comb | tangle | ring
+type Shape =
+  | free
+  | short_chains
+  | long_chains
+  | one_chain
+  | fan_out
+  | fan_in
+  | comb
+  | tree
+  | tangle
+  | ring
 
 fn chains_for(shape: Shape, names: [Text], edit rng: random.Rng) -> List<List<Text>> {
   links = names.size - 1
   match shape {
     :free => []
     :short_chains => names.chunks(10).map(chunk => copy chunk)
+    :long_chains => names.chunks(names.size.ceil_div(40)).map(chunk => copy chunk)
     :one_chain => [names]
     :fan_out => names[1..].map(name => pair(names[0], name))
     :fan_in => names[1..].map(name => pair(name, names[0]))
     :comb => List.filled_by(links, at => pair(names[at - at % 2], names[at + 1]))
+    :tree =>
+      List.filled_by(links, at => pair(names[at - rng.below(min(at + 1, 20))], names[at + 1]))
     :tangle =>
       List.filled_by(3 * links, at => pair(names[rng.below(at / 3 + 1)], names[at / 3 + 1]))
     :ring => [names + names[..1]]
@@ -23,13 +37,65 @@ fn chains_for(shape: Shape, names: [Text], edit rng: random.Rng) -> List<List<Te
 
 fn pair(earlier: Str, later: Str) -> List<Text> { [earlier, later] }
 
-fn check(shape: Shape, steps: [Step], chains: [List<Text>]) {
+fn ensure(holds: Bool, rule: Str) {
+  if not holds { panic("it isn't so that {rule}") }
+}
+
+// Returns how long the planning took.
+fn check(shape: Shape, steps: [Step], chains: [List<Text>]) -> Duration {
+  start = Clock.monotonic()
   plan = headroom.plan(steps, chains) catch :cycle(names) {
-    if shape == :ring and names.size == steps.size { return }
-    panic("the wrong cycle was reported")
+    time_to_refuse = Clock.monotonic() - start
+    ensure(shape == :ring and names == steps.map(step => step.name), "the cycle is the ring")
+    return time_to_refuse
   }
 
-  if shape == :ring or plan.order.size != steps.size { panic("the plan is wrong") }
+  time_to_plan = Clock.monotonic() - start
+  ensure(shape != :ring, "a ring is refused")
+  check_order(plan.order, steps, chains)
+  check_report(plan)
+  if shape is not :fan_in | :tangle {
+    ensure(plan.reserve == reference.least_reserve(steps, chains), "the reserve is the least")
+  }
+
+  time_to_plan
+}
+
+fn check_order(order: [Step], steps: [Step], chains: [List<Text>]) {
+  places = reference.places_of(order)
+  ensure(order.size == steps.size, "no step is added")
+  ensure(steps.all(step => order[places[step.name]] == step), "each step is in the order")
+  for chain in chains {
+    ensure(chain.map(name => places[name]).is_sorted(), "each chain is kept")
+  }
+}
+
+fn check_report(plan: Plan) {
+  var level = plan.reserve, levels = List<Int>(), tightest: Size? = none
+  for at, step in plan.order {
+    spare = min(level - step.need, level + step.change)
+    ensure(spare >= 0, "the reserve is enough")
+    if spare == 0 and tightest is none { tightest = at }
+    level += step.change
+    levels.push(level)
+  }
+
+  ensure(tightest is not none, "no smaller reserve is enough")
+  ensure(plan.tightest == tightest and plan.levels == levels, "the report is right")
+}
+
+// Steps that each need all that there is, if they run in this order from a million. Nearly any
+// that's put in a bad place shows in the reserve, which for other amounts depends on only a few
+// steps.
+fn tight_steps(count: Size, edit rng: random.Rng) -> List<Step> {
+  var steps = List<Step>(), level = 1_000_000
+  for at in 0..count {
+    next = 1_000_000 + 100 * min(at, count - at) + rng.below(100_000)
+    steps.push(Step { name: "step {at}", need: level, change: next - level })
+    level = next
+  }
+
+  steps
 }
 
 fn main() {
@@ -48,13 +114,12 @@ fn main() {
 
   // In this order nothing fuses, so the heaps of blocks are as large as they can be.
   rising = List.filled_by(count, at => Step { name: "step {at}", need: at, change: 1 })
+  tight = tight_steps(count, edit rng)
   names = mixed.map(step => step.name)
   for shape in Shape.all {
     chains = chains_for(shape, names, edit rng)
-    for (amounts, steps) in [("mixed", mixed[..]), ("rising", rising[..])] {
-      start = Clock.monotonic()
-      check(shape, steps, chains)
-      Console.print("{shape.name}, {amounts}: {(Clock.monotonic() - start).ms()} ms")
+    for (amounts, steps) in [("mixed", mixed[..]), ("rising", rising[..]), ("tight", tight[..])] {
+      Console.print("{shape.name}, {amounts}: {check(shape, steps, chains).ms()} ms")
     }
   }
 }

@@ -70,7 +70,6 @@ test "with chains that branch but never join, no order needs less" {
 }
 
 test "with long chains, separate or branching, no order needs less" {
-  set_time_limit(120s)
   var rng = random.new(2)
   for round in 0..300 {
     steps = random_steps(20 + rng.below(41), round, edit rng)
