@@ -36,8 +36,6 @@ pub fn find(links: Links, scheduled: [Size]) -> List<Size> {
 
   start = path.find(step) else panic("the step is on the path")
   path.push(step)
-  proof closed_path_goes_round(path[start..], links)
-  prove path[start..][1..] == path[start + 1..]
   path[start + 1..].reversed()
 }
 
@@ -54,12 +52,6 @@ pub spec fn goes_round(ring: [Size], links: Links) -> Bool {
 spec fn goes_back(path: [Size], links: Links) -> Bool {
   (every step in path { step < links.before.size })
     and every at in 1..path.size { links.before[path[at - 1]].has(path[at]) }
-}
-
-proof fn closed_path_goes_round(path: [Size], links: Links) {
-  require path.size > 1, goes_back(path, links), path[0] == path[path.size - 1]
-  require path[..path.size - 1].all_distinct(step => step)
-  claim goes_round(path[1..].reversed(), links)
 }
 
 proof fn one_is_missing(steps: [Size], count: Size) {

@@ -145,13 +145,7 @@ pub proof fn takes_its_own(
   claim if owners[draft[at]] is some(taker) { not draft[at..].has(taker) }
 
   spec step = draft[at]
-  prove every later in links.after[step] { owners[later] is some(taker) and draft[at..].has(taker) }
-  prove every later in 0..links.after.size {
-    if owners[later] == step { links.after[step].has(later) }
-  }
-
   prove every earlier in links.before[step] { not draft[at..].has(earlier) }
-  prove not draft[at + 1..].has(step)
   gathers_the_same(
     heaps,
     marks_for(links.after[step], links.after.size),

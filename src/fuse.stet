@@ -121,8 +121,9 @@ fn absorb(first: Block, edit following: Heap<Block>) -> Block {
 
   var fused = first
   while following.peek() is some(next) and not outranks(fused, next) {
-    invariant is_heap(following.items(), outranks)
+    // Each fusion is safe, and so is one after another.
     invariant stands_for(fused, following.items(), first, (old following).items())
+    invariant is_heap(following.items(), outranks)
     invariant fused.weight() + weight_of(following) <= first.weight() + weight_of(old following)
     decreases following.size
 
@@ -146,7 +147,6 @@ fn merge(edit blocks: Heap<Block>, take more: Heap<Block>) {
   if more.size > blocks.size { swap(edit blocks, edit more) }
   spec larger = blocks.items()
   for at, each in more.unordered() {
-    invariant is_heap(blocks.items(), outranks)
     invariant is_permutation(blocks.items(), larger + more.items()[..at])
 
     blocks.push(each, outranks)

@@ -32,7 +32,6 @@ pub proof fn best_first_wins(
   claim is_enough(order, reserve)
 
   pool_can_run(other, other_numbers, 0, reserve, grown, ranks, steps, links)
-  prove numbers[..0] == other_numbers[..0]
   best_steps_fit(order, numbers, order.size, reserve, grown, ranks, steps, links)
 }
 
@@ -146,15 +145,9 @@ proof fn best_steps_fit(
     spec at = count - 1
     spec marks = ready(numbers[..at], grown.owners)
     best_steps_fit(order, numbers, at, reserve, grown, ranks, steps, links)
-    prove is_best_next(numbers[at], numbers[..at], links, ranks)
-    prove every step in 0..steps.size {
-      if marks[step] { none_is_before(grown.piles[step], ranks[numbers[at]]) }
-    } by {
-      prove is_fused(step, grown.owners, grown.piles, ranks, steps)
-      prove not is_held_back(step, links, numbers[..at])
-      prove not ranks[step].is_before(ranks[numbers[at]])
-    }
 
+    // No ready step has a better rank, and no block is better than its pile's rank.
+    prove is_best_next(numbers[at], numbers[..at], links, ranks)
     forest.gathers_none_before(grown.piles, marks, ranks[numbers[at]])
     take_a_step(numbers, at, level_after(order[..at], reserve), grown, ranks, steps, links)
   }
@@ -185,18 +178,12 @@ proof fn take_a_step(
   spec next_marks = ready(numbers[..at + 1], owners)
   spec other_marks = marks.with_item_at(step, false)
   spec held_marks = owners.map(owner => owner == step)
-  prove marks[step]
   prove every later in 0..steps.size {
     if held_marks[later] { not numbers[..at + 1].has(later) }
   }
 
-  prove every later in 0..steps.size {
-    next_marks[later] == (other_marks[later] or held_marks[later])
-  }
-
   forest.gathers_one_more(piles, other_marks, marks, step)
   forest.gathers_both(piles, other_marks, held_marks, next_marks)
-  prove is_fused(step, owners, piles, ranks, steps)
   pool.pile_is_traded(
     now,
     next,

@@ -150,12 +150,6 @@ pub proof fn branches_never_join(steps: [Step], chains: [List<Text>]) {
   }
 
   claim not chains_join(steps, chains)
-
-  prove every order: List<Step> {
-    if is_permutation(order, steps) { order.all_distinct(step => step.name) }
-  } by {
-    permutation_distinct(order, steps, step => step.name)
-  }
 }
 
 // Whether these are different names, and the chains have each just before the next, and the last

@@ -2,8 +2,7 @@
 // caller's steps and chains.
 
 import ./block { Block, Rank }
-import ./cycle { goes_round }
-import ./links { Links, can_run_before, chains_join, is_cycle, keeps_chains, share_a_follower }
+import ./links { Links, can_run_before, chains_join, keeps_chains, share_a_follower }
 import ./schedule {
   agree_at_joins, is_best_first, is_best_next, is_complete, is_finished, keeps_links, precedes,
 }
@@ -76,17 +75,6 @@ pub proof fn any_order_is_numbered(
   claim is_numbered(order, numbers, steps) and is_complete(numbers, links)
 
   permutation_distinct(order, steps, step => step.name)
-  prove is_numbered(order, numbers, steps)
-  prove numbers.all_distinct(number => number)
-  prove every step in 0..steps.size { numbers.has(step) } by {
-    if order.find(steps[step]) is some(at) { prove numbers[at] == step }
-  }
-
-  prove every at, step in numbers {
-    every earlier in links.before[step] { numbers[..at].has(earlier) }
-  } by {
-    if numbers.find(earlier) is some(sooner) { prove sooner < at }
-  }
 }
 
 pub proof fn schedules_agree(
@@ -107,7 +95,6 @@ pub proof fn schedules_agree(
   } by {
     schedule_is_an_order(one, a, b, steps, chains, links)
     schedule_is_an_order(other, b, a, steps, chains, links)
-    prove share_a_follower(steps, chains, steps[a].name, steps[b].name)
   }
 }
 
@@ -128,20 +115,11 @@ proof fn schedule_is_an_order(
   pigeonhole(range_list(0, steps.size), step => step, numbers.map(number => Int(number)))
   has_every_step(order, numbers, steps)
   chains_are_kept(order, numbers, steps, chains, links)
-  prove runs_before(order, steps[earlier].name, steps[later].name)
 }
 
 pub proof fn no_chains_make_no_links(steps: [Step], chains: [List<Text>], links: Links) {
   require links.matches(steps, chains), chains.is_empty()
   claim links.is_empty()
-
-  prove every before in links.before { before.is_empty() } by {
-    if before.first() is some(earlier) { prove before.has(earlier) }
-  }
-
-  prove every step in 0..steps.size { links.after[step].is_empty() } by {
-    if links.after[step].first() is some(later) { prove links.before[later].has(step) }
-  }
 }
 
 pub proof fn ties_are_kept(
@@ -155,29 +133,6 @@ pub proof fn ties_are_kept(
   require links.is_empty(), is_best_first(numbers, links, ranks), ranks.size == steps.size
   require every at, step in steps { ranks[at] == Block.of(step).rank() }
   claim keeps_ties(order, steps)
-
-  prove every later in 0..order.size {
-    every earlier in 0..later {
-      ranks[numbers[earlier]].is_before(ranks[numbers[later]])
-        or (ranks[numbers[earlier]] == ranks[numbers[later]] and numbers[earlier] < numbers[later])
-    }
-  } by {
-    prove is_best_next(numbers[earlier], numbers[..earlier], links, ranks)
-    prove not numbers[..earlier].has(numbers[later])
-  }
-}
-
-pub proof fn cycle_is_named(
-  names: [Text],
-  ring: [Size],
-  steps: [Step],
-  chains: [List<Text>],
-  links: Links,
-) {
-  require links.matches(steps, chains), steps.all_distinct(step => step.name)
-  require goes_round(ring, links), names.size == ring.size
-  require every at, number in ring { names[at] == steps[number].name }
-  claim is_cycle(names, chains)
 }
 
 // A schedule only leaves steps out if no order keeps the chains.

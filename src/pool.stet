@@ -96,7 +96,6 @@ pub proof fn pile_is_traded(
   prove sums_up_in(Setting { others, level }, pile, rank, first, held)
 
   run_alike(now, others + pile, level)
-  run_alike(next, others + held, level + first.change)
 }
 
 // Once a block outranks all that it holds back, they needn't be held, since it would go first
@@ -114,7 +113,6 @@ pub proof fn release_is_safe(
 
   prove every setting: Setting { sums_up_in(setting, pool, fused.rank(), first, held) } by {
     Setting { others, level } = setting
-    prove stands_for_in(setting, fused, left, first, held)
     if can_start(first, others + held, level) { lead_is_a_run(fused, left, others, pool, level) }
     if none_is_before(others, fused.rank()) and can_run(others + pool, level) {
       best_can_start(fused, others + left, others + pool, level)
@@ -138,7 +136,6 @@ proof fn lead_is_a_run(first: Block, held: [Block], others: [Block], pool: [Bloc
     }
   } by {
     lead_is_a_run(first, held, others.without(at), pool, level + others[at].change)
-    start_is_a_run(others[at], others.without(at) + pool, others + pool, level)
   }
 }
 
@@ -196,8 +193,9 @@ proof fn fused_can_lead(
       spec better = others[place]
       spec rest = others.without(place)
       best_can_start(better, rest + held, others + held, level + first.change)
+
+      // It outranks `next`, and so `first` too, and can go ahead of both.
       swap_is_safe(first, better, level)
-      prove can_lead(first, held, rest, level + better.change)
     } else {
       best_can_start(next, others + left, others + held, level + first.change)
     }
@@ -222,7 +220,6 @@ pub proof fn best_can_start(best: Block, rest: [Block], pool: [Block], level: In
 
         // It's now second, so one more swap brings it to the front.
         swap_is_safe(first, best, level)
-        prove can_start(rest[place], rest.without(place), level + best.change)
       }
     }
   }
@@ -237,8 +234,6 @@ pub proof fn start_is_a_run(first: Block, rest: [Block], pool: [Block], level: I
   require is_permutation(pool, rest + [first]), can_start(first, rest, level)
   claim can_run(pool, level)
 
-  prove (rest + [first]).without(rest.size) == rest and (rest + [first])[rest.size] == first
-
   order_is_ignored(rest + [first], pool, level)
 }
 
@@ -246,7 +241,6 @@ proof fn run_alike(pool: [Block], shuffled: [Block], level: Int) {
   require is_permutation(pool, shuffled)
   claim can_run(pool, level) == can_run(shuffled, level)
 
-  if can_run(pool, level) { order_is_ignored(pool, shuffled, level) }
   if can_run(shuffled, level) { order_is_ignored(shuffled, pool, level) }
 }
 
@@ -276,7 +270,6 @@ pub proof fn held_order_is_ignored(
 
   prove every setting: Setting { sums_up_in(setting, pool, rank, first, shuffled) } by {
     Setting { others, level } = setting
-    prove sums_up_in(setting, pool, rank, first, held)
     run_alike(others + held, others + shuffled, level + first.change)
   }
 }

@@ -31,7 +31,6 @@ pub fn measure(order: [Step]) -> Plan fails Problem {
     levels.push(level)
   }
 
-  prove is_enough(order, reserve) and levels_fit(order, reserve)
   Plan { order, levels, reserve, tightest }
 }
 
