@@ -38,7 +38,11 @@ fn chains_for(shape: Shape, names: [Text], edit rng: random.Rng) -> List<List<Te
 fn pair(earlier: Str, later: Str) -> List<Text> { [earlier, later] }
 
 fn ensure(holds: Bool, rule: Str) {
-  if not holds { panic("it isn't so that {rule}") }
+  if holds { return }
+
+  // A built program doesn't fill in a panic's message.
+  Log.line("expected that {rule}")
+  panic("the answer is wrong")
 }
 
 // Returns how long the planning took.
