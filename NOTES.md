@@ -11,8 +11,9 @@
 2. With any smaller reserve, that order runs short.
 3. Each of my steps is in the order exactly once.
 4. Each of my chains keeps its order.
-5. If I give no chains, no other order needs a smaller reserve.
+5. If I give no chains, or chains that don't join, no other order that keeps them needs a smaller reserve.
 6. The levels are the ones that I'll really see, and the tightest step has nothing to spare.
+7. If my input is refused, the problem is a real one, and any names in it are at fault. No input makes a call panic.
 
 ## Other rules
 - The same input always gives the same plan. With no chains, steps that are equally good to run next stay in the order that they were given.

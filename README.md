@@ -50,7 +50,7 @@ Or they fail with a `Problem`, which for `measure` can only be the last of these
 | `:duplicate_name(name)` | Two steps have one name |
 | `:unknown_step(name)` | A chain has a name that no step has |
 | `:cycle(names)` | The chains put each of these steps before the next, and the last before the first |
-| `:too_large` | The reserve or a level doesn't fit in an Int |
+| `:too_large` | The order's reserve or one of its levels doesn't fit in an Int. `plan` doesn't then look for another order |
 
 ## How it chooses
 Helpful steps go first, from the smallest need. Those that drain the stock follow, from the one that gives back most of what it took (src/block.stet). A step that holds back a better one is fused with it, and they're ranked together (src/fuse.stet). Then the best step that no chain holds back always runs next (src/schedule.stet).
@@ -60,17 +60,26 @@ Helpful steps go first, from the smallest need. Those that drain the stock follo
 A million steps took 0.6 s with no chains, 1.5 s in chains of ten, and 5 s with three million random links.
 
 ## What's proved
-These are claims on `plan` in headroom.stet, and hold for every input:
+These are claims on `plan` in headroom.stet, and hold for every input. The first four are proved of `measure` too.
 - Starting with the reported reserve, the level never drops below zero, during a step or after it. Any smaller reserve fails for that order.
 - The levels are right, and the tightest step is the first that would run short with one unit less.
+- Amounts are refused exactly when the order's reserve or one of its levels doesn't fit in an Int. For `plan`, that's the order that it chose.
+- Every call comes to an end, and none panics.
 - Each step is in the order exactly once, and each chain keeps its order.
-- With no chains, no other order needs a smaller reserve.
-- Names are refused exactly when one is repeated or unknown. A cycle is only reported if no order keeps the chains. Amounts are only refused if the needs and changes, without their signs, add up to more than an Int.
-- Every call comes to an end.
+- With no chains, or with chains of any length that don't join, no other order that keeps them needs a smaller reserve. Separate chains and branching ones never join.
+- With no chains, equally good steps stay in the order given. Two steps are equally good if neither drains the stock and they have the same need, or if both drain it and give back the same amount when they end.
+- Names are refused exactly when one is repeated or unknown, and the name in the problem is such a one.
+- A cycle is only reported if no order keeps the chains. Its names are all different, and the chains have each just before the next, and the last just before the first.
 
-The first two are proved of `measure` too.
+To follow the proof that the reserve is the smallest, read src/pool.stet (one fusion does no harm), src/forest.stet (what all the fusing leaves) and src/least.stet (so the best step can always go next).
+
+**Where the proofs stop.** They assume that memory doesn't run out, and rely on the claims of Stet's standard library. They don't say how near the smallest the reserve is if chains join, or which fault is reported if there are several.
 
 ## What's only tested
-- With chains that don't join, no other order that keeps them needs a smaller reserve. The tests compare 12,000 random cases of up to eight steps with an exhaustive search.
-- A problem names the steps that are at fault.
-- Calls are quick, and don't panic. What's proved above says nothing of the result of a call that panics.
+- Which order is returned, when several need the smallest reserve: helpful steps first, and so on, as above.
+- The wording of each problem.
+- That large inputs finish. test/large.stet plans 200,000 steps with chains of ten shapes, and prints the times, but sets no limit on them.
+
+The tests also check the proved rules by other means, in case a claim says the wrong thing. They compare the reserve with an exhaustive search, for 12,000 random cases of up to eight steps and 300 of up to 60. test/large.stet checks the order, levels, reserve and tightest step of each of its plans, and compares the reserve with a second algorithm's unless the chains join.
+
+No rule rests on a check of the answer at run time.
