@@ -94,6 +94,18 @@ test "chains that join are all kept" {
   })
 }
 
+test "two downloads before one cleanup need no more than they do as given" {
+  steps = [
+    step("get app", 10, -10),
+    step("get data", 10, -10),
+    step("remove old", 0, 1000),
+    step("index", 900, -50),
+  ]
+
+  found = plan(steps, [["get app", "remove old"], ["get data", "remove old"]])
+  expect found.reserve == 20 and found.order == steps
+}
+
 test "any chains give a plan if there's an order, and otherwise a real cycle" {
   for_random_steps((steps, shuffled, edit rng) => {
     chains =
