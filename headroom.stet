@@ -50,6 +50,16 @@ pub fn plan(steps: [Step], chains: [List<Text>] = []) -> Plan fails Problem {
     }
   }
 
+  // Even if they join, planning never makes things worse than running the steps as given.
+  claim every reserve: Int {
+    if succeeds
+        and keeps_chains(steps, chains)
+        and fits_in_ints(steps)
+        and is_enough(steps, reserve) {
+      result.reserve <= reserve
+    }
+  }
+
   // With no chains, equally good steps stay in the order that they were given.
   claim if succeeds and chains.is_empty() { keeps_ties(result.order, steps) }
 

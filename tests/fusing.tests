@@ -1,6 +1,6 @@
 import headroom { Step, plan }
 import random
-import ./model { expect_valid, names, smallest_reserve, step }
+import ./model { expect_valid, first_short, names, smallest_reserve, step }
 
 test "a draining step runs early if the one after it frees more" {
   steps = [step("index", 50, 0), step("download", 10, -10), step("replace", 0, 70)]
@@ -91,6 +91,15 @@ test "chains that join are all kept" {
   for_random_steps((steps, shuffled, edit rng) => {
     chains = List.filled_by(3, _ => shuffled.filter(_ => rng.below(2) == 0))
     expect_valid(plan(steps, chains), steps, chains)
+  })
+}
+
+test "however chains join, an order that's given and keeps them never needs less than the plan" {
+  for_random_steps((steps, _, edit rng) => {
+    chains = List.filled_by(4, _ => names(steps).filter(_ => rng.below(3) == 0))
+    found = plan(steps, chains)
+    expect_valid(found, steps, chains)
+    expect first_short(steps, found.reserve - 1) is not none
   })
 }
 
