@@ -12,8 +12,9 @@
 3. Each of my steps is in the order exactly once.
 4. Each of my chains keeps its order.
 5. If I give no chains, or chains that don't join, no other order that keeps them needs a smaller reserve.
-6. The levels are the ones that I'll really see, and the tightest step has nothing to spare.
-7. If my input is refused, the problem is a real one, and any names in it are at fault. No input makes a call panic.
+6. If the order that I gave keeps my chains, the plan never needs more than `measure` reports for it.
+7. The levels are the ones that I'll really see, and the tightest step has nothing to spare.
+8. If my input is refused, the problem is a real one, and any names in it are at fault. No input makes a call panic.
 
 ## Other rules
 - The same input always gives the same plan. With no chains, steps that are equally good to run next stay in the order that they were given.

@@ -55,7 +55,7 @@ Or they fail with a `Problem`, which for `measure` can only be the last of these
 ## How it chooses
 Helpful steps go first, from the smallest need. Those that drain the stock follow, from the one that gives back most of what it took (src/block.stet). A step that holds back a better one is fused with it, and they're ranked together (src/fuse.stet). Then the best step that no chain holds back always runs next (src/schedule.stet).
 
-**If chains join,** so that a step waits for two others that could run in either order, the problem is NP-hard. The plan still keeps every chain, and its reserve is exact for its order, but another order may need less.
+**If chains join,** so that a step waits for two others that could run in either order, the problem is NP-hard in general. The plan still keeps every chain, and its reserve is exact for its order, but another order may need far less, even with four steps. So list the steps in the best order that you know: if that keeps the chains, and `measure` gives it a smaller reserve, `plan` returns it. Or put the steps that are waited for into one chain, so that nothing joins.
 
 A million steps took 0.6 s with no chains, 1.5 s in chains of ten, and 5 s with three million random links.
 
@@ -67,6 +67,7 @@ These are claims on `plan` in headroom.stet, and hold for every input. The first
 - Every call comes to an end, and none panics.
 - Each step is in the order exactly once, and each chain keeps its order.
 - With no chains, or with chains of any length that don't join, no other order that keeps them needs a smaller reserve. Separate chains and branching ones never join.
+- With any chains, if the order that you gave keeps them, the reserve is no more than `measure` reports for that order.
 - With no chains, equally good steps stay in the order given. Two steps are equally good if neither drains the stock and they have the same need, or if both drain it and give back the same amount when they end.
 - Names are refused exactly when one is repeated or unknown, and the name in the problem is such a one.
 - A cycle is only reported if no order keeps the chains. Its names are all different, and the chains have each just before the next, and the last just before the first.
@@ -82,4 +83,4 @@ To follow the proof that the reserve is the smallest, read src/pool.stet (one fu
 
 The tests also check the proved rules by other means, in case a claim says the wrong thing. They compare the reserve with an exhaustive search, for 12,000 random cases of up to eight steps and 300 of up to 60. test/large.stet checks the order, levels, reserve and tightest step of each of its plans, and compares the reserve with a second algorithm's unless the chains join.
 
-No rule rests on a check of the answer at run time.
+`plan` is never worse than the order given because it compares the two on every call. No other rule rests on a check of the answer at run time.

@@ -50,6 +50,17 @@ pub fn Links.of(steps: [Step], chains: [List<Text>]) -> Links fails Problem {
   links
 }
 
+// Whether the steps keep every link in the order that they were given.
+pub fn Links.all_go_forward(self) -> Bool {
+  claim result == every later in 0..@before.size {
+    every earlier in 0..@before.size {
+      if @before[later].has(earlier) { earlier < later }
+    }
+  }
+
+  every step, before in @before { before.all(earlier => earlier < step) }
+}
+
 fn Links.add(edit self, earlier: Size, later: Size) {
   require earlier < @before.size, later < @before.size
   claim @before == (old @before).with_item_at(later, (old @before)[later] + [earlier])

@@ -10,8 +10,9 @@ import ./links {
 }
 import ./naming
 import ./problem { Problem }
+import ./report
 import ./schedule { is_best_first, is_complete }
-import ./stock { Step, is_enough, is_numbered, keeps_ties }
+import ./stock { Step, fits_in_ints, is_enough, is_numbered, keeps_ties }
 
 // `plan` in headroom.stet says what these claims mean.
 pub fn choose(steps: [Step], chains: [List<Text>]) -> List<Step> fails Problem {
@@ -20,6 +21,15 @@ pub fn choose(steps: [Step], chains: [List<Text>]) -> List<Step> fails Problem {
   }
 
   claim if succeeds and not chains_join(steps, chains) { needs_least(result, steps, chains) }
+  claim every reserve: Int {
+    if succeeds
+        and keeps_chains(steps, chains)
+        and fits_in_ints(steps)
+        and is_enough(steps, reserve) {
+      is_enough(result, reserve)
+    }
+  }
+
   claim if succeeds and chains.is_empty() { keeps_ties(result, steps) }
   claim (fails :duplicate_name(_) or fails :unknown_step(_)) == not names_are_valid(steps, chains)
   claim if fails :duplicate_name(name) { is_repeated(steps, name) }
@@ -60,6 +70,8 @@ pub fn choose(steps: [Step], chains: [List<Text>]) -> List<Step> fails Problem {
     no_order_needs_less(order, numbers, ranks, steps, chains, links)
   }
 
+  // Where chains join, fusing can miss the best order, and the caller may have given a better one.
+  if links.all_go_forward() and report.improves_on(steps, order) { return steps }
   order
 }
 

@@ -34,6 +34,19 @@ pub fn measure(order: [Step]) -> Plan fails Problem {
   Plan { order, levels, reserve, tightest }
 }
 
+// Whether `order` needs a smaller reserve than `other`, and has amounts that a Plan can hold.
+pub fn improves_on(order: [Step], other: [Step]) -> Bool {
+  claim result
+    == (fits_in_ints(order)
+      and any level: Int { is_enough(order, level) and not is_enough(other, level) })
+
+  (to_beat, _) = deepest_dip(other)
+  (reserve, _) = deepest_dip(order)
+  if reserve >= to_beat { return false }
+  _ = measure(order) catch _ { return false }
+  true
+}
+
 // How far below its start the level goes, and the first step that takes it there.
 fn deepest_dip(order: [Step]) -> (i128, Size?) {
   claim is_enough(order, result.0)

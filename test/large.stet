@@ -50,7 +50,7 @@ fn check(shape: Shape, steps: [Step], chains: [List<Text>]) -> Duration {
   start = Clock.monotonic()
   plan = headroom.plan(steps, chains) catch :cycle(names) {
     time_to_refuse = Clock.monotonic() - start
-    ensure(shape == :ring and names == steps.map(step => step.name), "the cycle is the ring")
+    ensure(shape == :ring and names == ring_from(steps[0], chains[0]), "the cycle is the ring")
     return time_to_refuse
   }
 
@@ -63,6 +63,12 @@ fn check(shape: Shape, steps: [Step], chains: [List<Text>]) -> Duration {
   }
 
   time_to_plan
+}
+
+// Goes once round a chain that ends where it began, starting at this step.
+fn ring_from(first: Step, chain: [Text]) -> List<Text> {
+  start = chain.find(first.name) else panic("every step is in the ring")
+  chain[start..chain.size - 1] + chain[..start]
 }
 
 fn check_order(order: [Step], steps: [Step], chains: [List<Text>]) {
@@ -119,10 +125,19 @@ fn main() {
   // In this order nothing fuses, so the heaps of blocks are as large as they can be.
   rising = List.filled_by(count, at => Step { name: "step {at}", need: at, change: 1 })
   tight = tight_steps(count, edit rng)
+
+  // They're given backward too, or `plan` could fall back on the order given and hide a mistake.
+  backward = tight.reversed()
+  inputs = [
+    ("mixed", mixed[..]),
+    ("rising", rising[..]),
+    ("tight", tight[..]),
+    ("backward", backward[..]),
+  ]
   names = mixed.map(step => step.name)
   for shape in Shape.all {
     chains = chains_for(shape, names, edit rng)
-    for (amounts, steps) in [("mixed", mixed[..]), ("rising", rising[..]), ("tight", tight[..])] {
+    for (amounts, steps) in inputs {
       Console.print("{shape.name}, {amounts}: {check(shape, steps, chains).ms()} ms")
     }
   }

@@ -1,4 +1,4 @@
-import headroom { Step, plan }
+import headroom { Step, measure, plan }
 import random
 import ./model { expect_valid, first_short, names, smallest_reserve, step }
 
@@ -113,6 +113,27 @@ test "two downloads before one cleanup need no more than they do as given" {
 
   found = plan(steps, [["get app", "remove old"], ["get data", "remove old"]])
   expect found.reserve == 20 and found.order == steps
+}
+
+test "an order that's given and needs less isn't used if it has a level too large for an Int" {
+  most = Int.max_value()
+  steps = [
+    step("a", 10, -10),
+    step("b", 10, -10),
+    step("check", 300, 0),
+    step("free", 0, most),
+    step("fill", 901, -900),
+  ]
+
+  chains: List<List<Text>> = [["a", "free"], ["b", "free"]]
+  expect measure(steps) fails :too_large
+  expect_valid(plan(steps, chains), steps, chains)
+}
+
+test "an order that's given is used in place of one whose reserve is too large for an Int" {
+  most = Int.max_value()
+  steps = [step("a", 10, -10), step("b", 10, -10), step("free", 0, most), step("fill", most, -1)]
+  expect plan(steps, [["a", "free"], ["b", "free"]]).reserve == 20
 }
 
 test "any chains give a plan if there's an order, and otherwise a real cycle" {
