@@ -68,6 +68,7 @@ These are claims on `plan` in headroom.stet, and hold for every input. The first
 - Each step is in the order exactly once, and each chain keeps its order.
 - With no chains, or with chains of any length that don't join, no other order that keeps them needs a smaller reserve. Separate chains and branching ones never join.
 - With any chains, if the order that you gave keeps them, the reserve is no more than `measure` reports for that order.
+- With no chains, the helpful steps, whose change is zero or more, come before all that drain the stock.
 - With no chains, equally good steps stay in the order given. Two steps are equally good if neither drains the stock and they have the same need, or if both drain it and give back the same amount when they end.
 - Names are refused exactly when one is repeated or unknown, and the name in the problem is such a one.
 - A cycle is only reported if no order keeps the chains. Its names are all different, and the chains have each just before the next, and the last just before the first.
@@ -77,7 +78,7 @@ To follow the proof that the reserve is the smallest, read src/pool.stet (one fu
 **Where the proofs stop.** They assume that memory doesn't run out, and rely on the claims of Stet's standard library. They don't say how near the smallest the reserve is if chains join, or which fault is reported if there are several.
 
 ## What's only tested
-- Which order is returned, when several need the smallest reserve: helpful steps first, and so on, as above.
+- The rest of which order is returned, when several need the smallest reserve, such as that helpful steps go from the smallest need.
 - The wording of each problem.
 - That large inputs finish. test/large.stet plans 200,000 steps with chains of ten shapes, and prints the times, but sets no limit on them.
 

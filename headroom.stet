@@ -7,7 +7,7 @@ import ./src/links { chains_join, is_cycle, is_repeated, is_unknown, keeps_chain
 import ./src/ordering
 import ./src/problem
 import ./src/report
-import ./src/stock { fits_in_ints, is_enough, keeps_ties }
+import ./src/stock { fits_in_ints, is_enough, keeps_ties, puts_helpful_first }
 
 pub type Need = stock.Need
 pub type Step = stock.Step
@@ -60,7 +60,8 @@ pub fn plan(steps: [Step], chains: [List<Text>] = []) -> Plan fails Problem {
     }
   }
 
-  // With no chains, equally good steps stay in the order that they were given.
+  // With no chains, helpful steps go first, and equally good steps stay in the order given.
+  claim if succeeds and chains.is_empty() { puts_helpful_first(result.order) }
   claim if succeeds and chains.is_empty() { keeps_ties(result.order, steps) }
 
   // Names are refused exactly when one is repeated or unknown, and the problem has that name.

@@ -6,7 +6,7 @@ import ./links { Links, can_run_before, chains_join, keeps_chains, share_a_follo
 import ./schedule {
   agree_at_joins, is_best_first, is_best_next, is_complete, is_finished, keeps_links, precedes,
 }
-import ./stock { Step, is_numbered, keeps_ties, runs_before }
+import ./stock { Step, is_numbered, keeps_ties, puts_helpful_first, runs_before }
 
 pub proof fn has_every_step(order: [Step], numbers: [Size], steps: [Step]) {
   require is_numbered(order, numbers, steps), numbers.all_distinct(number => number)
@@ -122,7 +122,7 @@ pub proof fn no_chains_make_no_links(steps: [Step], chains: [List<Text>], links:
   claim links.is_empty()
 }
 
-pub proof fn ties_are_kept(
+pub proof fn free_steps_go_by_rank(
   order: [Step],
   numbers: [Size],
   steps: [Step],
@@ -132,7 +132,7 @@ pub proof fn ties_are_kept(
   require is_numbered(order, numbers, steps), numbers.all_distinct(number => number)
   require links.is_empty(), is_best_first(numbers, links, ranks), ranks.size == steps.size
   require every at, step in steps { ranks[at] == Block.of(step).rank() }
-  claim keeps_ties(order, steps)
+  claim puts_helpful_first(order) and keeps_ties(order, steps)
 }
 
 // A schedule only leaves steps out if no order keeps the chains.

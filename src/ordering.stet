@@ -12,7 +12,7 @@ import ./naming
 import ./problem { Problem }
 import ./report
 import ./schedule { is_best_first, is_complete }
-import ./stock { Step, fits_in_ints, is_enough, is_numbered, keeps_ties }
+import ./stock { Step, fits_in_ints, is_enough, is_numbered, keeps_ties, puts_helpful_first }
 
 // `plan` in headroom.stet says what these claims mean.
 pub fn choose(steps: [Step], chains: [List<Text>]) -> List<Step> fails Problem {
@@ -30,7 +30,10 @@ pub fn choose(steps: [Step], chains: [List<Text>]) -> List<Step> fails Problem {
     }
   }
 
-  claim if succeeds and chains.is_empty() { keeps_ties(result, steps) }
+  claim if succeeds and chains.is_empty() {
+    puts_helpful_first(result) and keeps_ties(result, steps)
+  }
+
   claim (fails :duplicate_name(_) or fails :unknown_step(_)) == not names_are_valid(steps, chains)
   claim if fails :duplicate_name(name) { is_repeated(steps, name) }
   claim if fails :unknown_step(name) { is_unknown(steps, chains, name) }
@@ -63,7 +66,7 @@ pub fn choose(steps: [Step], chains: [List<Text>]) -> List<Step> fails Problem {
   proof naming.chains_are_kept(order, numbers, steps, chains, links)
   proof if chains.is_empty() {
     naming.no_chains_make_no_links(steps, chains, links)
-    naming.ties_are_kept(order, numbers, steps, links, ranks)
+    naming.free_steps_go_by_rank(order, numbers, steps, links, ranks)
   }
 
   proof if not chains_join(steps, chains) {

@@ -32,6 +32,15 @@ pub spec fn levels_fit(order: [Step], reserve: Int) -> Bool {
   every at in 0..order.size { level_after(order[..at + 1], reserve) <= Int.max_value() }
 }
 
+// Whether no step that drains the stock comes before one that doesn't.
+pub spec fn puts_helpful_first(order: [Step]) -> Bool {
+  every later in 0..order.size {
+    every earlier in 0..later {
+      if order[later].change >= 0 { order[earlier].change >= 0 }
+    }
+  }
+}
+
 // Whether two steps are both helpful and have the same need, or both drain the stock and give back
 // the same amount when they end.
 pub spec fn are_equally_good(a: Step, b: Step) -> Bool {
