@@ -80,7 +80,7 @@ To follow the proof that the reserve is the smallest, read src/pool.stet (one fu
 ## What's only tested
 - The rest of which order is returned, when several need the smallest reserve, such as that helpful steps go from the smallest need.
 - The wording of each problem.
-- That large inputs finish. test/large.stet plans 200,000 steps with chains of ten shapes, and prints the times, but sets no limit on them.
+- That large inputs don't take quadratic time. test/large.stet plans 200,000 steps with chains of ten shapes, and each plan has a limit that's scaled to the machine.
 
 The tests also check the proved rules by other means, in case a claim says the wrong thing. They compare the reserve with an exhaustive search, for 12,000 random cases of up to eight steps and 300 of up to 60. test/large.stet checks the order, levels, reserve and tightest step of each of its plans, and compares the reserve with a second algorithm's unless the chains join.
 

@@ -1,5 +1,5 @@
 // Plans many steps, with chains in the shapes that could take quadratic time or overflow the stack.
-// It checks all of each plan. An argument changes the number of steps.
+// It checks all of each plan, and its time. An argument changes the number of steps.
 
 import headroom { Plan, Step }
 import random
@@ -42,7 +42,7 @@ fn ensure(holds: Bool, rule: Str) {
 
   // A built program doesn't fill in a panic's message.
   Log.line("expected that {rule}")
-  panic("the answer is wrong")
+  panic("a check failed")
 }
 
 // Returns how long the planning took.
@@ -108,6 +108,14 @@ fn tight_steps(count: Size, edit rng: random.Rng) -> List<Step> {
   steps
 }
 
+// The limit comes from how long the reference takes, so that it suits the machine. It's only meant
+// to catch time that grows much faster than the input.
+fn time_limit(steps: [Step]) -> Duration {
+  start = Clock.monotonic()
+  ensure(reference.least_reserve(steps, []) >= 0, "the reference finds a reserve")
+  1s + (Clock.monotonic() - start) * 60
+}
+
 fn main() {
   count = match Env.args() {
     [] => 200_000
@@ -135,10 +143,13 @@ fn main() {
     ("backward", backward[..]),
   ]
   names = mixed.map(step => step.name)
+  limit = time_limit(mixed)
   for shape in Shape.all {
     chains = chains_for(shape, names, edit rng)
     for (amounts, steps) in inputs {
-      Console.print("{shape.name}, {amounts}: {check(shape, steps, chains).ms()} ms")
+      taken = check(shape, steps, chains)
+      Console.print("{shape.name}, {amounts}: {taken.ms()} ms")
+      ensure(taken <= limit, "the plan takes at most {limit.ms()} ms")
     }
   }
 }
