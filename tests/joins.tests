@@ -1,0 +1,68 @@
+import headroom { Step, plan }
+import ./model { expect_valid, names, smallest_reserve, step }
+
+fn downloads() -> List<Step> {
+  [step("index", 900, -50), step("a", 10, -10), step("b", 10, -10), step("cleanup", 0, 1000)]
+}
+
+const cleanup_waits: List<List<Text>> = [["a", "cleanup"], ["b", "cleanup"]]
+
+// Adds steps that neither need nor change anything, until there are this many.
+fn padded(steps: [Step], count: Size) -> List<Step> {
+  steps + List.filled_by(count - steps.size, at => step("idle {at}", 0, 0))
+}
+
+test "two downloads and their cleanup go before an index, however they're listed" {
+  var left = downloads(), steps = List<Step>()
+  while not left.is_empty() { steps.push(left.remove(each(0..left.size))) }
+
+  found = plan(steps, cleanup_waits)
+  expect found.reserve == 20 and found.levels == [10, 0, 1000, 950] and found.tightest == 1
+  expect names(found.order[..2]).sorted() == ["a", "b"]
+  expect names(found.order[2..]) == ["cleanup", "index"]
+}
+
+test "of two steps before a join, the one that gives back more goes first" {
+  found = plan([step("c", 0, 2), step("a", 1, -2), step("b", 4, -1)], [["a", "c"], ["b", "c"]])
+  expect names(found.order) == ["b", "a", "c"]
+  expect found.reserve == 4 and found.levels == [3, 1, 3] and found.tightest == 0
+}
+
+test "an upgrade of three packages needs 1600" {
+  steps = [
+    step("download A", 325, -325),
+    step("install A", 600, -500),
+    step("drop archive A", 0, 325),
+    step("remove old A", 0, 480),
+    step("download B", 480, -480),
+    step("install B", 1250, -1040),
+    step("drop archive B", 0, 480),
+    step("remove old B", 0, 790),
+    step("download C", 370, -370),
+    step("install C", 1160, -970),
+    step("drop archive C", 0, 370),
+    step("remove old C", 0, 1120),
+  ]
+
+  var chains = List<List<Text>>()
+  for name in ["A", "B", "C"] {
+    chains.push(["download {name}", "install {name}", "drop archive {name}"])
+    chains.push(["install {name}", "remove old {name}"])
+  }
+
+  chains.push(["install A", "install C"])
+  found = plan(steps, chains)
+  expect_valid(found, steps, chains)
+  expect found.reserve == 1600 and smallest_reserve(steps, chains) == 1600
+}
+
+test "20 steps get the smallest reserve" {
+  steps = padded(downloads(), 20)
+  found = plan(steps, cleanup_waits)
+  expect_valid(found, steps, cleanup_waits)
+  expect found.reserve == 20
+}
+
+test "21 steps aren't searched" {
+  expect plan(padded(downloads(), 21), cleanup_waits).reserve == 900
+}
