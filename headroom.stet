@@ -4,7 +4,7 @@
 pub module
 
 import ./src/links { chains_join, is_cycle, is_repeated, is_unknown, keeps_chains, names_are_valid }
-import ./src/ordering
+import ./src/ordering { best_orders_fit, needs_least }
 import ./src/problem
 import ./src/report
 import ./src/stock { fits_in_ints, is_enough, keeps_ties, puts_helpful_first }
@@ -50,7 +50,12 @@ pub fn plan(steps: [Step], chains: [List<Text>] = []) -> Plan fails Problem {
     }
   }
 
-  // Even if they join, planning never makes things worse than running the steps as given.
+  // With at most 20 steps, that's so even if they join, unless a best order is too large for Ints.
+  claim if succeeds and steps.size <= 20 and best_orders_fit(steps, chains) {
+    needs_least(result.order, steps, chains)
+  }
+
+  // At any size, planning never makes things worse than running the steps as given.
   claim every reserve: Int {
     if succeeds
         and keeps_chains(steps, chains)

@@ -79,7 +79,7 @@ pub fn choose(steps: [Step], chains: [List<Text>]) -> List<Step> fails Problem {
 }
 
 // Whether a reserve that's enough for any order that keeps the chains is enough for this one.
-spec fn needs_least(order: [Step], steps: [Step], chains: [List<Text>]) -> Bool {
+pub spec fn needs_least(order: [Step], steps: [Step], chains: [List<Text>]) -> Bool {
   every other: List<Step> {
     every reserve: Int {
       if is_permutation(other, steps)
@@ -87,6 +87,17 @@ spec fn needs_least(order: [Step], steps: [Step], chains: [List<Text>]) -> Bool 
           and is_enough(other, reserve) {
         is_enough(order, reserve)
       }
+    }
+  }
+}
+
+// Whether the orders that keep the chains with the least reserve all have amounts that fit in Ints.
+pub spec fn best_orders_fit(steps: [Step], chains: [List<Text>]) -> Bool {
+  every order: List<Step> {
+    if is_permutation(order, steps)
+        and keeps_chains(order, chains)
+        and needs_least(order, steps, chains) {
+      fits_in_ints(order)
     }
   }
 }

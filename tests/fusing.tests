@@ -87,11 +87,20 @@ test "with long chains, separate or branching, no order needs less" {
   }
 }
 
-test "chains that join are all kept" {
+test "chains that join are all kept, and no order needs less" {
   for_random_steps((steps, shuffled, edit rng) => {
-    chains = List.filled_by(3, _ => shuffled.filter(_ => rng.below(2) == 0))
-    expect_valid(plan(steps, chains), steps, chains)
+    expect_smallest(steps, List.filled_by(3, _ => shuffled.filter(_ => rng.below(2) == 0)))
   })
+}
+
+test "with up to 20 steps in chains that join, no order needs less" {
+  var rng = random.new(3)
+  for round in 0..48 {
+    steps = random_steps(9 + round / 4, round, edit rng)
+    var shuffled = names(steps)
+    rng.shuffle(edit shuffled)
+    expect_smallest(steps, List.filled_by(8, _ => shuffled.filter(_ => rng.below(5) == 0)))
+  }
 }
 
 test "however chains join, an order that's given and keeps them never needs less than the plan" {
