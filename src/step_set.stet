@@ -37,3 +37,5 @@ pub fn StepSet.minus(self, step: Size) -> StepSet {
 
   StepSet { bits: @bits & ~(1 << step) }
 }
+
+pub fn StepSet.union(self, other: StepSet) -> StepSet { StepSet { bits: @bits | other.bits } }

@@ -1,0 +1,37 @@
+import ./stock { Step }
+
+// Links five steps that are named by their numbers.
+fn linked(chains: [List<Text>]) -> Links {
+  Links.of(List.filled_by(5, at => Step { name: "{at}", need: 0, change: 0 }), chains)
+}
+
+test "chains that are separate, repeated or forked only branch" {
+  expect only_branch(linked([]))
+  expect only_branch(linked([["0", "1", "2"], ["0", "1", "2"], ["1", "3"], ["4"]]))
+}
+
+test "two different steps just before one are more than a branch, even if they don't join" {
+  expect not only_branch(linked([["0", "2"], ["0", "2"], ["1", "2"]]))
+  expect not only_branch(linked([["0", "1", "2"], ["0", "2"]]))
+}
+
+test "a join is found exactly when two steps just before one have no path between them" {
+  // Each choice of links that go from a higher number to a lower one.
+  var chains = List<List<Text>>()
+  for earlier in 0..5 {
+    for later in 0..earlier {
+      if each(false, true) { chains.push(["{earlier}", "{later}"]) }
+    }
+  }
+
+  links = linked(chains)
+  expected = any before in links.before {
+    before.any(a => before.any(b => not leads_to(a, b, links) and not leads_to(b, a, links)))
+  }
+
+  expect any_among_few(links, [4, 3, 2, 1, 0]) == expected
+}
+
+fn leads_to(from: Size, to: Size, links: Links) -> Bool {
+  from == to or links.after[from].any(next => leads_to(next, to, links))
+}
