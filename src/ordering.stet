@@ -4,6 +4,7 @@ import ./block { Rank }
 import ./cycle
 import ./forest { Forest }
 import ./fuse { are_fused }
+import ./joins
 import ./least
 import ./links {
   Links, chains_join, is_cycle, is_repeated, is_unknown, keeps_chains, names_are_valid,
@@ -12,26 +13,39 @@ import ./naming
 import ./problem { Problem }
 import ./report
 import ./schedule { is_best_first, is_complete }
+import ./search
 import ./stock { Step, fits_in_ints, is_enough, is_numbered, keeps_ties, puts_helpful_first }
 
-// `plan` in headroom.stet says what these claims mean.
+// An order that's found without a search. `numbers` is some order that keeps `links`.
+pub data Quick { order: List<Step>, numbers: List<Size>, links: Links }
+
+// Takes the quick order, unless there are few enough steps to search and that finds a better one.
 pub fn choose(steps: [Step], chains: [List<Text>]) -> List<Step> fails Problem {
+  Quick { order, numbers, links } = quick(steps, chains)
+  if steps.size > search.max_steps or not joins.any_among_few(links, numbers) { return order }
+
+  best = search.best_order(steps, links).map(number => steps[number])
+  if report.improves_on(best, order) { best } else { order }
+}
+
+// Orders any number of steps by their ranks. `plan` in headroom.stet says what these claims mean.
+pub fn quick(steps: [Step], chains: [List<Text>]) -> Quick fails Problem {
   claim if succeeds {
-    is_permutation(result, steps) and keeps_chains(result, chains)
+    is_permutation(result.order, steps) and keeps_chains(result.order, chains)
   }
 
-  claim if succeeds and not chains_join(steps, chains) { needs_least(result, steps, chains) }
+  claim if succeeds and not chains_join(steps, chains) { needs_least(result.order, steps, chains) }
   claim every reserve: Int {
     if succeeds
         and keeps_chains(steps, chains)
         and fits_in_ints(steps)
         and is_enough(steps, reserve) {
-      is_enough(result, reserve)
+      is_enough(result.order, reserve)
     }
   }
 
   claim if succeeds and chains.is_empty() {
-    puts_helpful_first(result) and keeps_ties(result, steps)
+    puts_helpful_first(result.order) and keeps_ties(result.order, steps)
   }
 
   claim (fails :duplicate_name(_) or fails :unknown_step(_)) == not names_are_valid(steps, chains)
@@ -74,8 +88,11 @@ pub fn choose(steps: [Step], chains: [List<Text>]) -> List<Step> fails Problem {
   }
 
   // Where chains join, fusing can miss the best order, and the caller may have given a better one.
-  if links.all_go_forward() and report.improves_on(steps, order) { return steps }
-  order
+  if links.all_go_forward() and report.improves_on(steps, order) {
+    return Quick { order: steps, numbers, links }
+  }
+
+  Quick { order, numbers, links }
 }
 
 // Whether a reserve that's enough for any order that keeps the chains is enough for this one.

@@ -1,6 +1,6 @@
 import headroom { Step, measure, plan }
 import random
-import ./model { expect_valid, first_short, names, smallest_reserve, step }
+import ./model { expect_valid, first_short, names, padded, smallest_reserve, step }
 
 test "a draining step runs early if the one after it frees more" {
   steps = [step("index", 50, 0), step("download", 10, -10), step("replace", 0, 70)]
@@ -106,9 +106,13 @@ test "with up to 20 steps in chains that join, no order needs less" {
 test "however chains join, an order that's given and keeps them never needs less than the plan" {
   for_random_steps((steps, _, edit rng) => {
     chains = List.filled_by(4, _ => names(steps).filter(_ => rng.below(3) == 0))
-    found = plan(steps, chains)
-    expect_valid(found, steps, chains)
-    expect first_short(steps, found.reserve - 1) is not none
+
+    // With 21 steps there's no search.
+    for given in [steps, padded(steps, 21)] {
+      found = plan(given, chains)
+      expect_valid(found, given, chains)
+      expect first_short(given, found.reserve - 1) is not none
+    }
   })
 }
 
@@ -120,8 +124,9 @@ test "two downloads before one cleanup need no more than they do as given" {
     step("index", 900, -50),
   ]
 
-  found = plan(steps, [["get app", "remove old"], ["get data", "remove old"]])
-  expect found.reserve == 20 and found.order == steps
+  given = padded(steps, each(4, 21))
+  found = plan(given, [["get app", "remove old"], ["get data", "remove old"]])
+  expect found.reserve == 20 and found.order == given
 }
 
 test "an order that's given and needs less isn't used if it has a level too large for an Int" {
@@ -135,14 +140,15 @@ test "an order that's given and needs less isn't used if it has a level too larg
   ]
 
   chains: List<List<Text>> = [["a", "free"], ["b", "free"]]
-  expect measure(steps) fails :too_large
-  expect_valid(plan(steps, chains), steps, chains)
+  given = padded(steps, each(5, 21))
+  expect measure(given) fails :too_large
+  expect_valid(plan(given, chains), given, chains)
 }
 
 test "an order that's given is used in place of one whose reserve is too large for an Int" {
   most = Int.max_value()
   steps = [step("a", 10, -10), step("b", 10, -10), step("free", 0, most), step("fill", most, -1)]
-  expect plan(steps, [["a", "free"], ["b", "free"]]).reserve == 20
+  expect plan(padded(steps, each(4, 21)), [["a", "free"], ["b", "free"]]).reserve == 20
 }
 
 test "any chains give a plan if there's an order, and otherwise a real cycle" {

@@ -1,16 +1,11 @@
 import headroom { Step, plan }
-import ./model { expect_valid, names, smallest_reserve, step }
+import ./model { expect_valid, names, padded, smallest_reserve, step }
 
 fn downloads() -> List<Step> {
   [step("index", 900, -50), step("a", 10, -10), step("b", 10, -10), step("cleanup", 0, 1000)]
 }
 
 const cleanup_waits: List<List<Text>> = [["a", "cleanup"], ["b", "cleanup"]]
-
-// Adds steps that neither need nor change anything, until there are this many.
-fn padded(steps: [Step], count: Size) -> List<Step> {
-  steps + List.filled_by(count - steps.size, at => step("idle {at}", 0, 0))
-}
 
 test "two downloads and their cleanup go before an index, however they're listed" {
   var left = downloads(), steps = List<Step>()
@@ -65,4 +60,25 @@ test "20 steps get the smallest reserve" {
 
 test "21 steps aren't searched" {
   expect plan(padded(downloads(), 21), cleanup_waits).reserve == 900
+}
+
+test "an order that already needs the smallest reserve is kept" {
+  // The search would run these as they're listed, which needs as much.
+  steps = [step("a", 0, -1), step("b", 0, -1), step("cleanup", 0, 0), step("tidy", 0, 0)]
+  found = plan(steps, cleanup_waits)
+  expect names(found.order) == ["tidy", "a", "b", "cleanup"] and found.reserve == 2
+}
+
+test "a better order isn't used if it has a level too large for an Int" {
+  steps = [
+    step("index", 901, -900),
+    step("check", 300, 0),
+    step("a", 10, -10),
+    step("b", 10, -10),
+    step("cleanup", 0, Int.max_value()),
+  ]
+
+  // With the index last, 300 is enough, but the cleanup then starts at 280.
+  found = plan(steps, cleanup_waits + [["check", "a"]])
+  expect names(found.order) == ["b", "check", "index", "a", "cleanup"] and found.reserve == 920
 }

@@ -14,6 +14,11 @@ pub fn numbered(amounts: [Amounts]) -> List<Step> {
   List.filled_by(amounts.size, at => step("{at}", amounts[at].need, amounts[at].change))
 }
 
+// Adds steps that neither need nor change anything, until there are this many.
+pub fn padded(steps: [Step], count: Size) -> List<Step> {
+  steps + List.filled_by(count - steps.size, at => step("idle {at}", 0, 0))
+}
+
 // Runs the steps, and returns the position of the first that takes the level below zero.
 pub fn first_short(order: [Step], reserve: Int) -> Int? {
   var level = reserve
