@@ -81,8 +81,12 @@ pub fn plan(steps: [Step], chains: [List<Text>] = []) -> Plan fails Problem {
   }
 
   // Amounts are refused exactly when the reserve or a level of the chosen order doesn't fit.
-  claim if ordering.choose(steps, chains) returns order {
-    if fits_in_ints(order) { succeeds and result.order == order } else { fails :too_large }
+  claim if ordering.choose(steps, chains) returns choice {
+    if fits_in_ints(choice.order) {
+      succeeds and result.order == choice.order
+    } else {
+      fails :too_large
+    }
   }
 
   claim if fails :too_large { ordering.choose(steps, chains) succeeds }
@@ -90,7 +94,8 @@ pub fn plan(steps: [Step], chains: [List<Text>] = []) -> Plan fails Problem {
   claim never panics
   claim terminates
 
-  report.measure(ordering.choose(steps, chains))
+  choice = ordering.choose(steps, chains)
+  Plan { ..report.measure(choice.order), is_known_smallest: choice.is_known_smallest }
 }
 
 // Reports on the steps in the order that they're given, without moving any.

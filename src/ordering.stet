@@ -16,16 +16,24 @@ import ./schedule { is_best_first, is_complete }
 import ./search
 import ./stock { Step, fits_in_ints, is_enough, is_numbered, keeps_ties, puts_helpful_first }
 
+pub data Choice { order: List<Step>, is_known_smallest: Bool }
+
 // An order that's found without a search. `numbers` is some order that keeps `links`.
 pub data Quick { order: List<Step>, numbers: List<Size>, links: Links }
 
 // Takes the quick order, unless there are few enough steps to search and that finds a better one.
-pub fn choose(steps: [Step], chains: [List<Text>]) -> List<Step> fails Problem {
+pub fn choose(steps: [Step], chains: [List<Text>]) -> Choice fails Problem {
   Quick { order, numbers, links } = quick(steps, chains)
-  if steps.size > search.max_steps or not joins.any_among_few(links, numbers) { return order }
+  if joins.only_branch(links) { return Choice { order, is_known_smallest: true } }
+  if steps.size > search.max_steps { return Choice { order, is_known_smallest: false } }
+  if not joins.any_among_few(links, numbers) { return Choice { order, is_known_smallest: true } }
 
   best = search.best_order(steps, links).map(number => steps[number])
-  if report.improves_on(best, order) { best } else { order }
+  if report.improves_on(best, order) { return Choice { order: best, is_known_smallest: true } }
+
+  // Either the quick order is as good, or the best one is too large for a Plan.
+  is_known_smallest = not report.needs_less(best, order)
+  Choice { order, is_known_smallest }
 }
 
 // Orders any number of steps by their ranks. `plan` in headroom.stet says what these claims mean.

@@ -12,6 +12,8 @@ pub data Plan {
   reserve: Int,
   // The position in `order` of the first step that has nothing to spare, or none if it's empty.
   tightest: Size?,
+  // Whether it's known that no order that keeps the chains needs less. If not, one may or may not.
+  is_known_smallest: Bool = false,
 }
 
 // Reports on the steps in the order that they're given.
@@ -40,11 +42,14 @@ pub fn improves_on(order: [Step], other: [Step]) -> Bool {
     == (fits_in_ints(order)
       and any level: Int { is_enough(order, level) and not is_enough(other, level) })
 
-  (to_beat, _) = deepest_dip(other)
-  (reserve, _) = deepest_dip(order)
-  if reserve >= to_beat { return false }
+  if not needs_less(order, other) { return false }
   _ = measure(order) catch _ { return false }
   true
+}
+
+// Whether `order` needs a smaller reserve than `other`, however large they are.
+pub fn needs_less(order: [Step], other: [Step]) -> Bool {
+  deepest_dip(order).0 < deepest_dip(other).0
 }
 
 // How far below its start the level goes, and the first step that takes it there.

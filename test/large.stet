@@ -59,6 +59,7 @@ fn check(shape: Shape, steps: [Step], chains: [List<Text>]) -> Duration {
   check_order(plan.order, steps, chains)
   check_report(plan)
   if shape is not :fan_in | :tangle {
+    ensure(plan.is_known_smallest, "the plan says that its reserve is the least")
     ensure(plan.reserve == reference.least_reserve(steps, chains), "the reserve is the least")
   }
 

@@ -39,7 +39,7 @@ fn for_random_steps<E>(check: fn([Step], [Text], edit random.Rng) fails E) fails
 fn expect_smallest(steps: [Step], chains: [List<Text>]) {
   found = plan(steps, chains)
   expect_valid(found, steps, chains)
-  expect found.reserve == smallest_reserve(steps, chains)
+  expect found.reserve == smallest_reserve(steps, chains) and found.is_known_smallest
 }
 
 test "with separate chains, no order needs less" {
@@ -112,6 +112,7 @@ test "however chains join, an order that's given and keeps them never needs less
       found = plan(given, chains)
       expect_valid(found, given, chains)
       expect first_short(given, found.reserve - 1) is not none
+      if found.is_known_smallest { expect found.reserve == smallest_reserve(steps, chains) }
     }
   })
 }

@@ -1,4 +1,4 @@
-import headroom { Step, plan }
+import headroom { Step, measure, plan }
 import ./model { expect_valid, names, padded, smallest_reserve, step }
 
 fn downloads() -> List<Step> {
@@ -14,12 +14,12 @@ test "two downloads and their cleanup go before an index, however they're listed
   found = plan(steps, cleanup_waits)
   expect found.reserve == 20 and found.levels == [10, 0, 1000, 950] and found.tightest == 1
   expect names(found.order[..2]).sorted() == ["a", "b"]
-  expect names(found.order[2..]) == ["cleanup", "index"]
+  expect names(found.order[2..]) == ["cleanup", "index"] and found.is_known_smallest
 }
 
 test "of two steps before a join, the one that gives back more goes first" {
   found = plan([step("c", 0, 2), step("a", 1, -2), step("b", 4, -1)], [["a", "c"], ["b", "c"]])
-  expect names(found.order) == ["b", "a", "c"]
+  expect names(found.order) == ["b", "a", "c"] and found.is_known_smallest
   expect found.reserve == 4 and found.levels == [3, 1, 3] and found.tightest == 0
 }
 
@@ -48,18 +48,34 @@ test "an upgrade of three packages needs 1600" {
   chains.push(["install A", "install C"])
   found = plan(steps, chains)
   expect_valid(found, steps, chains)
-  expect found.reserve == 1600 and smallest_reserve(steps, chains) == 1600
+  expect found.reserve == 1600
+    and smallest_reserve(steps, chains) == 1600
+    and found.is_known_smallest
 }
 
 test "20 steps get the smallest reserve" {
   steps = padded(downloads(), 20)
   found = plan(steps, cleanup_waits)
   expect_valid(found, steps, cleanup_waits)
-  expect found.reserve == 20
+  expect found.reserve == 20 and found.is_known_smallest
 }
 
-test "21 steps aren't searched" {
-  expect plan(padded(downloads(), 21), cleanup_waits).reserve == 900
+test "21 steps aren't searched, and the plan doesn't say that it's the smallest" {
+  found = plan(padded(downloads(), 21), cleanup_waits)
+  expect found.reserve == 900 and not found.is_known_smallest
+}
+
+test "21 steps are known to need the smallest if no step has two different ones just before it" {
+  steps = padded(downloads(), 21)
+  chained = plan(steps, [["a", "b", "cleanup"], ["a", "b", "cleanup"]])
+  expect chained.reserve == 20 and chained.is_known_smallest
+  free = plan(steps)
+  expect free.reserve == 0 and free.is_known_smallest
+}
+
+test "measuring never says that an order needs the smallest, even if it does" {
+  found = measure(downloads()[1..] + downloads()[..1])
+  expect found.reserve == 20 and not found.is_known_smallest
 }
 
 test "an order that already needs the smallest reserve is kept" {
@@ -67,6 +83,7 @@ test "an order that already needs the smallest reserve is kept" {
   steps = [step("a", 0, -1), step("b", 0, -1), step("cleanup", 0, 0), step("tidy", 0, 0)]
   found = plan(steps, cleanup_waits)
   expect names(found.order) == ["tidy", "a", "b", "cleanup"] and found.reserve == 2
+  expect found.is_known_smallest
 }
 
 test "a better order isn't used if it has a level too large for an Int" {
@@ -81,4 +98,5 @@ test "a better order isn't used if it has a level too large for an Int" {
   // With the index last, 300 is enough, but the cleanup then starts at 280.
   found = plan(steps, cleanup_waits + [["check", "a"]])
   expect names(found.order) == ["b", "check", "index", "a", "cleanup"] and found.reserve == 920
+  expect not found.is_known_smallest
 }

@@ -4,7 +4,8 @@ import ./model {
 }
 
 test "no steps make an empty plan" {
-  expect plan([]) == Plan { order: [], levels: [], reserve: 0, tightest: none }
+  expect plan([])
+    == Plan { order: [], levels: [], reserve: 0, tightest: none, is_known_smallest: true }
 }
 
 test "helpful steps go first, from the smallest need" {
@@ -63,5 +64,5 @@ test "with no chains, no order needs less" (amounts: List<Amounts>) {
   found = plan(steps)
   expect_accurate(found)
   expect_same_steps(found.order, steps)
-  expect found.reserve == smallest_reserve(steps)
+  expect found.reserve == smallest_reserve(steps) and found.is_known_smallest
 }
