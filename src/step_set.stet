@@ -9,33 +9,62 @@ pub const no_steps = StepSet { bits: 0 }
 
 pub fn StepSet.of(steps: [Size]) -> StepSet {
   require every step in steps { step < capacity }
+  claim every step in 0..capacity { result.has(step) == steps.has(step) }
 
   var set = no_steps
-  for step in steps { set = set.plus(step) }
+  for at, step in steps {
+    invariant every other in 0..capacity { set.has(other) == steps[..at].has(other) }
+
+    set = set.plus(step)
+  }
+
   set
 }
 
 // The steps whose numbers are below `count`.
 pub fn StepSet.below(count: Size) -> StepSet {
   require count < capacity
+  claim every step in 0..capacity { result.has(step) == (step < count) }
 
   StepSet { bits: (1 << count) - 1 }
 }
 
 pub fn StepSet.has(self, step: Size) -> Bool { step < capacity and ((@bits >> step) & 1) == 1 }
 
-pub fn StepSet.overlaps(self, other: StepSet) -> Bool { (@bits & other.bits) != 0 }
+pub fn StepSet.overlaps(self, other: StepSet) -> Bool {
+  claim result == any step in 0..capacity { @has(step) and other.has(step) }
+
+  (@bits & other.bits) != 0
+}
 
 pub fn StepSet.plus(self, step: Size) -> StepSet {
   require step < capacity
+  claim every other in 0..capacity { result.has(other) == (@has(other) or other == step) }
 
   StepSet { bits: @bits | (1 << step) }
 }
 
 pub fn StepSet.minus(self, step: Size) -> StepSet {
   require step < capacity
+  claim every other in 0..capacity { result.has(other) == (@has(other) and other != step) }
+  claim if @has(step) { result.bits < @bits }
 
   StepSet { bits: @bits & ~(1 << step) }
 }
 
-pub fn StepSet.union(self, other: StepSet) -> StepSet { StepSet { bits: @bits | other.bits } }
+pub fn StepSet.union(self, other: StepSet) -> StepSet {
+  claim every step in 0..capacity { result.has(step) == (@has(step) or other.has(step)) }
+
+  StepSet { bits: @bits | other.bits }
+}
+
+pub proof fn only_one_is_empty(set: StepSet) {
+  claim (set == no_steps) == every step in 0..capacity { not set.has(step) }
+}
+
+// The table for some steps has a place for each set of them, and for no other.
+pub proof fn subsets_come_first(set: StepSet, count: Size) {
+  require count < capacity
+  claim (set.bits <= StepSet.below(count).bits)
+    == every step in count..capacity { not set.has(step) }
+}
