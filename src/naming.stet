@@ -2,6 +2,7 @@
 // caller's steps and chains.
 
 import ./block { Block, Rank }
+import ./joins { always_precedes, never_join }
 import ./links { Links, can_run_before, chains_join, keeps_chains, share_a_follower }
 import ./schedule {
   agree_at_joins, is_best_first, is_best_next, is_complete, is_finished, keeps_links, precedes,
@@ -115,6 +116,49 @@ proof fn schedule_is_an_order(
   pigeonhole(range_list(0, steps.size), step => step, numbers.map(number => Int(number)))
   has_every_step(order, numbers, steps)
   chains_are_kept(order, numbers, steps, chains, links)
+}
+
+pub proof fn chains_never_join(steps: [Step], chains: [List<Text>], links: Links) {
+  require links.matches(steps, chains), steps.all_distinct(step => step.name), never_join(links)
+  claim not chains_join(steps, chains)
+
+  prove every a in 0..steps.size {
+    every b in 0..steps.size {
+      if share_a_follower(steps, chains, steps[a].name, steps[b].name) {
+        not can_run_before(steps, chains, steps[a].name, steps[b].name)
+          or not can_run_before(steps, chains, steps[b].name, steps[a].name)
+      }
+    }
+  } by {
+    prove joins.are_in_line(a, b, links)
+    is_never_overtaken(a, b, steps, chains, links)
+    is_never_overtaken(b, a, steps, chains, links)
+  }
+}
+
+proof fn is_never_overtaken(
+  earlier: Size,
+  later: Size,
+  steps: [Step],
+  chains: [List<Text>],
+  links: Links,
+) {
+  require links.matches(steps, chains), steps.all_distinct(step => step.name)
+  require earlier < steps.size, later < steps.size
+  claim if earlier == later or always_precedes(earlier, later, links) {
+    not can_run_before(steps, chains, steps[later].name, steps[earlier].name)
+  }
+
+  prove every order: List<Step> {
+    if (earlier == later or always_precedes(earlier, later, links))
+        and is_permutation(order, steps)
+        and keeps_chains(order, chains) {
+      not runs_before(order, steps[later].name, steps[earlier].name)
+    }
+  } by {
+    any_order_is_numbered(order, steps, chains, links)
+    prove earlier == later or precedes(numbers_of(order, steps), earlier, later)
+  }
 }
 
 pub proof fn no_chains_make_no_links(steps: [Step], chains: [List<Text>], links: Links) {
