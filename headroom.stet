@@ -3,7 +3,9 @@
 
 pub module
 
-import ./src/links { chains_join, is_cycle, is_repeated, is_unknown, keeps_chains, names_are_valid }
+import ./src/links {
+  chains_join, chains_only_branch, is_cycle, is_repeated, is_unknown, keeps_chains, names_are_valid,
+}
 import ./src/ordering { best_orders_fit, needs_least }
 import ./src/problem
 import ./src/report
@@ -51,8 +53,30 @@ pub fn plan(steps: [Step], chains: [List<Text>] = []) -> Plan fails Problem {
   }
 
   // With at most 20 steps, that's so even if they join, unless a best order is too large for Ints.
-  claim if succeeds and steps.size <= 20 and best_orders_fit(steps, chains) {
-    needs_least(result.order, steps, chains)
+  claim if steps.size <= 20 and best_orders_fit(steps, chains) {
+    if succeeds { needs_least(result.order, steps, chains) } else { never fails :too_large }
+  }
+
+  // A plan that says its reserve is the smallest is right.
+  claim if succeeds and result.is_known_smallest { needs_least(result.order, steps, chains) }
+
+  // It says so whenever that's true of at most 20 steps, and at any size if the chains only branch.
+  claim if succeeds and steps.size <= 20 and needs_least(result.order, steps, chains) {
+    result.is_known_smallest
+  }
+
+  claim if succeeds and chains_only_branch(steps, chains) { result.is_known_smallest }
+
+  // Searching does no harm. It gets no input refused, and the order that's found without it only
+  // gives way to one of at most 20 steps that needs less, and the least of all.
+  claim if ordering.quick(steps, chains) returns quick {
+    if fits_in_ints(quick.order) { succeeds }
+  }
+
+  claim if ordering.quick(steps, chains) returns quick {
+    if succeeds and result.order != quick.order {
+      steps.size <= 20 and result.is_known_smallest and not is_enough(quick.order, result.reserve)
+    }
   }
 
   // At any size, planning never makes things worse than running the steps as given.
@@ -101,6 +125,7 @@ pub fn plan(steps: [Step], chains: [List<Text>] = []) -> Plan fails Problem {
 // Reports on the steps in the order that they're given, without moving any.
 pub fn measure(order: [Step]) -> Plan fails Problem {
   claim if succeeds { result.order == order and result.is_accurate() }
+  claim if succeeds { not result.is_known_smallest }
   claim if fits_in_ints(order) { succeeds } else { fails :too_large }
   claim never panics
   claim terminates

@@ -151,15 +151,17 @@ pub spec fn can_run_before(
   }
 }
 
-// Chains that are separate, or only branch, never have two different steps just before one.
-pub proof fn branches_never_join(steps: [Step], chains: [List<Text>]) {
-  require steps.all_distinct(step => step.name)
-  require every a in steps {
+// Whether no step has two different steps just before it, as when the chains are separate.
+pub spec fn chains_only_branch(steps: [Step], chains: [List<Text>]) -> Bool {
+  every a in steps {
     every b in steps {
       if share_a_follower(steps, chains, a.name, b.name) { a.name == b.name }
     }
   }
+}
 
+pub proof fn branches_never_join(steps: [Step], chains: [List<Text>]) {
+  require steps.all_distinct(step => step.name), chains_only_branch(steps, chains)
   claim not chains_join(steps, chains)
 }
 

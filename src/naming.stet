@@ -3,7 +3,9 @@
 
 import ./block { Block, Rank }
 import ./joins { always_precedes, never_join }
-import ./links { Links, can_run_before, chains_join, keeps_chains, share_a_follower }
+import ./links {
+  Links, can_run_before, chains_join, chains_only_branch, keeps_chains, share_a_follower,
+}
 import ./schedule {
   agree_at_joins, is_best_first, is_best_next, is_complete, is_finished, keeps_links, precedes,
 }
@@ -112,10 +114,29 @@ proof fn schedule_is_an_order(
     precedes(numbers, earlier, later)
   claim can_run_before(steps, chains, steps[earlier].name, steps[later].name)
 
-  spec order = numbers.map(number => steps[number])
+  complete_order_is_valid(numbers.map(number => steps[number]), numbers, steps, chains, links)
+}
+
+pub proof fn complete_order_is_valid(
+  order: [Step],
+  numbers: [Size],
+  steps: [Step],
+  chains: [List<Text>],
+  links: Links,
+) {
+  require links.matches(steps, chains),
+    is_numbered(order, numbers, steps),
+    is_complete(numbers, links)
+  claim is_permutation(order, steps) and keeps_chains(order, chains)
+
   pigeonhole(range_list(0, steps.size), step => step, numbers.map(number => Int(number)))
   has_every_step(order, numbers, steps)
   chains_are_kept(order, numbers, steps, chains, links)
+}
+
+pub proof fn branches_are_seen(steps: [Step], chains: [List<Text>], links: Links) {
+  require links.matches(steps, chains), steps.all_distinct(step => step.name)
+  claim joins.only_branch(links) == chains_only_branch(steps, chains)
 }
 
 pub proof fn chains_never_join(steps: [Step], chains: [List<Text>], links: Links) {

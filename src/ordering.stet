@@ -7,13 +7,14 @@ import ./fuse { are_fused }
 import ./joins
 import ./least
 import ./links {
-  Links, chains_join, is_cycle, is_repeated, is_unknown, keeps_chains, names_are_valid,
+  Links, branches_never_join, chains_join, chains_only_branch, is_cycle, is_repeated, is_unknown,
+  keeps_chains, names_are_valid,
 }
 import ./naming
 import ./problem { Problem }
 import ./report
 import ./schedule { is_best_first, is_complete }
-import ./search
+import ./search { is_lower_bound, runs_from }
 import ./stock { Step, fits_in_ints, is_enough, is_numbered, keeps_ties, puts_helpful_first }
 
 pub data Choice { order: List<Step>, is_known_smallest: Bool }
@@ -23,16 +24,58 @@ pub data Quick { order: List<Step>, numbers: List<Size>, links: Links }
 
 // Takes the quick order, unless there are few enough steps to search and that finds a better one.
 pub fn choose(steps: [Step], chains: [List<Text>]) -> Choice fails Problem {
-  Quick { order, numbers, links } = quick(steps, chains)
-  if joins.only_branch(links) { return Choice { order, is_known_smallest: true } }
-  if steps.size > search.max_steps { return Choice { order, is_known_smallest: false } }
-  if not joins.any_among_few(links, numbers) { return Choice { order, is_known_smallest: true } }
+  claim if succeeds {
+    is_permutation(result.order, steps) and keeps_chains(result.order, chains)
+  }
 
-  best = search.best_order(steps, links).map(number => steps[number])
+  claim if succeeds and result.is_known_smallest { needs_least(result.order, steps, chains) }
+  claim if succeeds and chains_only_branch(steps, chains) { result.is_known_smallest }
+  claim if succeeds and steps.size <= 20 and not result.is_known_smallest {
+    not best_orders_fit(steps, chains)
+      and not (fits_in_ints(result.order) and needs_least(result.order, steps, chains))
+  }
+
+  claim if quick(steps, chains) returns first {
+    succeeds
+      and (result.order == first.order
+        or (steps.size <= 20
+          and result.is_known_smallest
+          and report.improves_on(result.order, first.order)))
+  }
+
+  claim never panics
+  claim terminates
+
+  Quick { order, numbers, links } = quick(steps, chains)
+  proof naming.branches_are_seen(steps, chains, links)
+  if joins.only_branch(links) {
+    proof branches_never_join(steps, chains)
+    return Choice { order, is_known_smallest: true }
+  }
+
+  if steps.size > search.max_steps { return Choice { order, is_known_smallest: false } }
+  if not joins.any_among_few(links, numbers) {
+    proof naming.chains_never_join(steps, chains, links)
+    return Choice { order, is_known_smallest: true }
+  }
+
+  found = search.best_order(steps, links)
+  best = found.map(number => steps[number])
+  proof naming.complete_order_is_valid(best, found, steps, chains, links)
+  prove every least: i128 {
+    if runs_from(least, found, steps) and is_lower_bound(least, steps, links) {
+      needs_least(best, steps, chains)
+    }
+  } by {
+    no_order_beats_the_search(best, found, least, steps, chains, links)
+  }
+
+  prove needs_least(best, steps, chains)
   if report.improves_on(best, order) { return Choice { order: best, is_known_smallest: true } }
 
   // Either the quick order is as good, or the best one is too large for a Plan.
   is_known_smallest = not report.needs_less(best, order)
+  prove is_known_smallest or not fits_in_ints(best)
   Choice { order, is_known_smallest }
 }
 
@@ -40,6 +83,10 @@ pub fn choose(steps: [Step], chains: [List<Text>]) -> Choice fails Problem {
 pub fn quick(steps: [Step], chains: [List<Text>]) -> Quick fails Problem {
   claim if succeeds {
     is_permutation(result.order, steps) and keeps_chains(result.order, chains)
+  }
+
+  claim if succeeds {
+    result.links.matches(steps, chains) and is_complete(result.numbers, result.links)
   }
 
   claim if succeeds and not chains_join(steps, chains) { needs_least(result.order, steps, chains) }
@@ -164,5 +211,33 @@ proof fn no_order_needs_less(
         least.best_first_wins(order, numbers, other, theirs, reserve, grown, ranks, steps, links)
       }
     }
+  }
+}
+
+proof fn no_order_beats_the_search(
+  order: [Step],
+  numbers: [Size],
+  least: Int,
+  steps: [Step],
+  chains: [List<Text>],
+  links: Links,
+) {
+  require links.matches(steps, chains), names_are_valid(steps, chains)
+  require is_numbered(order, numbers, steps), runs_from(least, numbers, steps)
+  require is_lower_bound(least, steps, links)
+  claim every other: List<Step> {
+    every reserve: Int {
+      if is_permutation(other, steps)
+          and keeps_chains(other, chains)
+          and is_enough(other, reserve) {
+        is_enough(order, reserve)
+      }
+    }
+  } by {
+    spec theirs = naming.numbers_of(other, steps)
+    naming.any_order_is_numbered(other, steps, chains, links)
+    search.numbers_run_alike(reserve, other, theirs, steps)
+    prove least <= reserve
+    search.numbers_run_alike(least, order, numbers, steps)
   }
 }

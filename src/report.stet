@@ -19,6 +19,7 @@ pub data Plan {
 // Reports on the steps in the order that they're given.
 pub fn measure(order: [Step]) -> Plan fails Problem {
   claim if succeeds { result.order == order and result.is_accurate() }
+  claim if succeeds { not result.is_known_smallest }
   claim if fits_in_ints(order) { succeeds } else { fails :too_large }
 
   (wide_reserve, tightest) = deepest_dip(order)
@@ -49,6 +50,8 @@ pub fn improves_on(order: [Step], other: [Step]) -> Bool {
 
 // Whether `order` needs a smaller reserve than `other`, however large they are.
 pub fn needs_less(order: [Step], other: [Step]) -> Bool {
+  claim result == any level: i128 { is_enough(order, level) and not is_enough(other, level) }
+
   deepest_dip(order).0 < deepest_dip(other).0
 }
 

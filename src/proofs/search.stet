@@ -131,3 +131,12 @@ proof fn rest_needs_its_demand(
     rest_needs_its_demand(order, at + 1, left.minus(order[at]), level, demands, tasks, steps, links)
   }
 }
+
+pub proof fn numbers_run_alike(level: Int, order: [Step], numbers: [Size], steps: [Step]) {
+  require is_numbered(order, numbers, steps)
+  claim runs_from(level, numbers, steps) == is_enough(order, level)
+
+  prove every at in 0..order.size {
+    level + gained_by(numbers[..at], steps) == level_after(order[..at], level)
+  }
+}
