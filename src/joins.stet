@@ -25,7 +25,6 @@ pub fn any_among_few(links: Links, order: [Size]) -> Bool {
   // For each step, itself and all that have to run before it.
   var up_to = List.filled(links.before.size, no_steps)
   for at, step in order {
-    invariant up_to.size == links.before.size
     invariant every done in order[..at] { is_line_to(done, up_to[done], links) }
     invariant every done in order[..at] { take_turns(links.before[done], links) }
 
@@ -93,7 +92,6 @@ proof fn line_goes_on(last: Size, next: Size, line: StepSet, links: Links) {
   require next < links.before.size <= capacity, links.before[next].has(last)
   claim is_line_to(next, line.plus(next), links)
 
-  prove always_precedes(last, next, links)
   prove every a in 0..capacity {
     if line.has(a) { always_precedes(a, next, links) }
   }

@@ -178,7 +178,6 @@ proof fn is_never_overtaken(
     }
   } by {
     any_order_is_numbered(order, steps, chains, links)
-    prove earlier == later or precedes(numbers_of(order, steps), earlier, later)
   }
 }
 

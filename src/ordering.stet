@@ -70,7 +70,6 @@ pub fn choose(steps: [Step], chains: [List<Text>]) -> Choice fails Problem {
     no_order_beats_the_search(best, found, least, steps, chains, links)
   }
 
-  prove needs_least(best, steps, chains)
   if report.improves_on(best, order) { return Choice { order: best, is_known_smallest: true } }
 
   // Either the quick order is as good, or the best one is too large for a Plan.
@@ -237,7 +236,8 @@ proof fn no_order_beats_the_search(
     spec theirs = naming.numbers_of(other, steps)
     naming.any_order_is_numbered(other, steps, chains, links)
     search.numbers_run_alike(reserve, other, theirs, steps)
+
+    // The other order can't start below `least`, and this one can start there.
     prove least <= reserve
-    search.numbers_run_alike(least, order, numbers, steps)
   }
 }

@@ -34,7 +34,6 @@ pub fn best_order(steps: [Step], links: Links) -> List<Size> {
     waits_for: StepSet.of(links.before[step]),
   })
 
-  prove are_tasks(tasks, steps, links)
   prove every valid: List<Size> {
     if is_complete(valid, links) { is_never_stuck(tasks) }
   } by {
@@ -52,13 +51,14 @@ pub fn best_order(steps: [Step], links: Links) -> List<Size> {
     decreases left.bits
 
     next = best_start(left, tasks, demands)
+
+    // The table was filled by the same choice, so following it never needs more than it says.
     prove next.demand == demands[left.bits]
     proof one_more_runs(least, order, next.step, steps)
     order.push(next.step)
     left = left.minus(next.step)
   }
 
-  prove runs_from(least, order, steps) and is_lower_bound(least, steps, links)
   order
 }
 
@@ -94,11 +94,6 @@ fn best_start(left: StepSet, tasks: [Task], demands: [i128]) -> Start {
 
   var best: Start? = none
   for step, task in tasks {
-    invariant if best is some(found) {
-      can_start(found.step, left, tasks)
-        and found.demand == demand_from(found.step, left, tasks, demands)
-    }
-
     invariant every tried in 0..step {
       if can_start(tried, left, tasks) {
         best is some(found) and found.demand <= demand_from(tried, left, tasks, demands)

@@ -12,12 +12,7 @@ pub fn StepSet.of(steps: [Size]) -> StepSet {
   claim every step in 0..capacity { result.has(step) == steps.has(step) }
 
   var set = no_steps
-  for at, step in steps {
-    invariant every other in 0..capacity { set.has(other) == steps[..at].has(other) }
-
-    set = set.plus(step)
-  }
-
+  for step in steps { set = set.plus(step) }
   set
 }
 

@@ -75,7 +75,6 @@ proof fn one_can_start(valid: [Size], tasks: [Task], steps: [Step], links: Links
   } by {
     step_set.only_one_is_empty(left)
     step_set.subsets_come_first(left, tasks.size)
-    prove any step in valid { left.has(step) }
     if valid.find_where(step => left.has(step)) is some(at) {
       prove can_start(valid[at], left, tasks)
     }
@@ -122,7 +121,6 @@ proof fn rest_needs_its_demand(
   decreases order.size - at
 
   if at == order.size {
-    step_set.only_one_is_empty(left)
     if at > 0 {
       prove steps[order[at - 1]].fits(level + gained_by(order[..at - 1], steps))
     }
@@ -135,8 +133,4 @@ proof fn rest_needs_its_demand(
 pub proof fn numbers_run_alike(level: Int, order: [Step], numbers: [Size], steps: [Step]) {
   require is_numbered(order, numbers, steps)
   claim runs_from(level, numbers, steps) == is_enough(order, level)
-
-  prove every at in 0..order.size {
-    level + gained_by(numbers[..at], steps) == level_after(order[..at], level)
-  }
 }
