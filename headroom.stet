@@ -18,6 +18,7 @@ pub type Problem = problem.Problem
 
 // Orders the steps so that they need a small reserve, and reports on that order. Each chain is the
 // names of some steps that have to run in that order, though other steps may run between them.
+// The plan says whether its reserve is known to be the smallest, and README.md says when it is.
 pub fn plan(steps: [Step], chains: [List<Text>] = []) -> Plan fails Problem {
   // Each step runs once, and each chain keeps its order.
   claim if succeeds {
