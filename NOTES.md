@@ -1,23 +1,29 @@
 # Notes
 
 ## Open questions
-None.
+- With a space close to the largest Int, `assess` can refuse a better order's levels as too large where those of `plan`'s order would have fitted. Rule 8 would forbid that, but the plan mustn't depend on the space, and the request for `assess` allows the refusal in so many words. So rule 8 is read as being about the plan, and not the levels from my space. Is that right?
 
 ## Rules that always hold
 1. If I start with the reported reserve, I never run short, either during a step or after it.
 2. With any smaller reserve, that order runs short.
-3. Each of my steps is in the order exactly once.
+3. Each of my steps is in the order exactly once, unless I said that it's done.
 4. Each of my chains keeps its order.
 5. If I give no chains, or chains that don't join, no other order that keeps them needs a smaller reserve.
 6. If a plan says that its reserve is the smallest, no order that keeps my chains needs less.
-7. With at most 20 steps, and amounts that stay inside an Int, I get the smallest reserve, and the plan says so.
-8. Searching never makes a plan need more than the quick order does, and never gets an input refused.
-9. If the order that I gave keeps my chains, the plan never needs more than `measure` reports for it.
+7. With at most 20 steps left, and amounts that stay inside an Int, I get the smallest reserve, and the plan says so.
+8. Searching never makes a plan need more than the quick order does, and never gets a plan refused.
+9. If the order that I gave keeps my chains, the plan never needs more than `measure` reports for the steps that are left of it.
 10. The levels are the ones that I'll really see, and the tightest step has nothing to spare.
 11. If my input is refused, the problem is a real one, and any names in it are at fault. No input makes a call panic.
+12. If I'm told that it fits, each step that's left runs once, in its chains' order, and I never run short.
+13. If I'm told that it can't fit, no order that keeps my chains runs in my space.
+14. If I free what I'm told to, it fits, unless a level is then too large for an Int.
+15. The plan and the floor don't depend on my space, and the same input gives the same answer on any machine.
 
 ## Other rules
-- The same input always gives the same plan. With no chains, steps that are equally good to run next stay in the order that they were given.
+- With no chains, steps that are equally good to run next stay in the order that they were given.
 - A plan of at most 20 steps takes under a second.
+- `assess` takes under two seconds for up to 1,000 steps with a few links each, and for more, at most two seconds more than three calls of `plan`.
+- If an input to `assess` has several faults, a bad name is reported first, then a cycle, then a step that was done too soon.
 - Names are compared byte for byte, and any text is a name.
 - A chain with one step, or none, holds nothing back, and a chain may be given twice.
