@@ -1,11 +1,37 @@
 // Explains why a schedule left some steps out.
 
-import ./links { Links }
-import ./schedule { is_finished }
+import ./links { Links, is_cycle, keeps_chains }
+import ./naming
+import ./problem { Problem }
+import ./schedule { is_finished, keeps_links }
+import ./stock { Step }
+
+// Fails if the schedule left steps out. The cycle that it names doesn't depend on the ranks.
+pub fn refuse_any(steps: [Step], chains: [List<Text>], links: Links, scheduled: [Size])
+    fails Problem {
+  proved require links.matches(steps, chains), steps.all_distinct(step => step.name)
+  proved require keeps_links(scheduled, links), is_finished(scheduled, links)
+  claim succeeds == (scheduled.size >= steps.size)
+  claim if fails { fails :cycle(names) and is_cycle(names, chains) }
+  claim every other: List<Step> {
+    if fails and is_permutation(other, steps) { not keeps_chains(other, chains) }
+  }
+
+  claim never panics
+
+  if scheduled.size >= steps.size { return }
+  prove every other: List<Step> {
+    if is_permutation(other, steps) and keeps_chains(other, chains) { scheduled.size >= steps.size }
+  } by {
+    naming.nothing_is_left_out(scheduled, steps, chains, links, other)
+  }
+
+  fail :cycle(find(links, scheduled).map(number => steps[number].name))
+}
 
 // Finds steps of which each is linked before the next, and the last before the first. A step that
 // was left out waits for another that was, so going back from one has to come round in a circle.
-pub fn find(links: Links, scheduled: [Size]) -> List<Size> {
+fn find(links: Links, scheduled: [Size]) -> List<Size> {
   proved require scheduled.size < links.before.size
   proved require every step in scheduled { step < links.before.size }
   proved require is_finished(scheduled, links)

@@ -117,17 +117,7 @@ pub fn quick(steps: [Step], chains: [List<Text>]) -> Quick fails Problem {
   links = Links.of(steps, chains)
   ranks = fuse.ranks(steps, links)
   numbers = schedule.best_first(links, ranks)
-  if numbers.size < steps.size {
-    prove every other: List<Step> {
-      if is_permutation(other, steps) and keeps_chains(other, chains) { numbers.size >= steps.size }
-    } by {
-      naming.nothing_is_left_out(numbers, steps, chains, links, other)
-    }
-
-    ring = cycle.find(links, numbers)
-    names = ring.map(number => steps[number].name)
-    fail :cycle(names)
-  }
+  cycle.refuse_any(steps, chains, links, numbers)
 
   order = numbers.map(number => steps[number])
   proof naming.has_every_step(order, numbers, steps)
