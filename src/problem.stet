@@ -2,10 +2,12 @@
 pub type Problem =
   // Two steps have this name.
   | duplicate_name(Text)
-  // A chain has this name, and no step does.
+  // This name is in a chain, or is said to be done, and no step has it.
   | unknown_step(Text)
   // The chains put each of these steps before the next, and the last before the first.
   | cycle(List<Text>)
+  // This step is said to be done, and the one that a chain has just before it isn't.
+  | done_too_soon(step: Text, waits_for: Text)
   // The reserve or a level doesn't fit in an Int.
   | too_large
 
@@ -15,6 +17,8 @@ pub Problem is Shown {
       :duplicate_name(name) => "two steps are named \"{name}\""
       :unknown_step(name) => "a chain has \"{name}\", which isn't a step"
       :cycle(names) => "the chains form a cycle: {(names + names.first_items(1)).join(" -> ")}"
+      :done_too_soon(step, waits_for) =>
+        "\"{step}\" is done, but waits for \"{waits_for}\", which isn't"
       :too_large => "the reserve or a level is too large for an Int"
     }
   }
