@@ -61,6 +61,16 @@ pub fn Links.all_go_forward(self) -> Bool {
   every step, before in @before { before.all(earlier => earlier < step) }
 }
 
+// Keeps only the first link into each step, which is from the first chain that gives it one.
+pub fn Links.first_only(self) -> Links {
+  var kept = Links { before: List.filled(@before.size, []), after: List.filled(@before.size, []) }
+  for step, before in @before {
+    if before.first() is some(earlier) { kept.add(earlier, step) }
+  }
+
+  kept
+}
+
 fn Links.add(edit self, earlier: Size, later: Size) {
   require earlier < @before.size, later < @before.size
   claim @before == (old @before).with_item_at(later, (old @before)[later] + [earlier])

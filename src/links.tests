@@ -14,3 +14,9 @@ test "a name that isn't a step's is refused, even in a chain of one" {
   expect Links.of(named(["a"]), [["a", "b"]]) fails :unknown_step("b")
   expect Links.of(named(["a"]), [["A"]]) fails :unknown_step("A")
 }
+
+test "a step's first link is from the first chain that has a step before it" {
+  links = Links.of(named(["a", "b", "c", "d"]), [["c", "d"], ["b", "c"], ["a", "c"], ["a", "d"]])
+  expect links.first_only().before == [[], [], [1], [2]]
+  expect links.first_only().after == [[], [2], [3], []]
+}

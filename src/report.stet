@@ -55,6 +55,9 @@ pub fn needs_less(order: [Step], other: [Step]) -> Bool {
   deepest_dip(order).0 < deepest_dip(other).0
 }
 
+// The least that this order can start with, however large it is.
+pub fn reserve_of(order: [Step]) -> i128 { deepest_dip(order).0 }
+
 // How far below its start the level goes, and the first step that takes it there.
 fn deepest_dip(order: [Step]) -> (i128, Size?) {
   claim is_enough(order, result.0)
