@@ -7,14 +7,27 @@ import ./src/links {
   chains_join, chains_only_branch, is_cycle, is_repeated, is_unknown, keeps_chains, names_are_valid,
 }
 import ./src/ordering { best_orders_fit, needs_least }
+import ./src/outlook { Outlook }
 import ./src/problem
+import ./src/progress
 import ./src/report
 import ./src/stock { fits_in_ints, is_enough, keeps_ties, puts_helpful_first }
+import ./src/verdict
 
 pub type Need = stock.Need
 pub type Step = stock.Step
 pub type Plan = report.Plan
 pub type Problem = problem.Problem
+pub type Space = verdict.Space
+pub type Verdict = verdict.Verdict
+
+// A plan for the steps that are left, and whether it can start now.
+pub data Assessment {
+  plan: Plan,
+  // No order that keeps the chains can run with less than this.
+  floor: Int,
+  verdict: Verdict,
+}
 
 // Orders the steps so that they need a small reserve, and reports on that order. Each chain is the
 // names of some steps that have to run in that order, though other steps may run between them.
@@ -121,6 +134,21 @@ pub fn plan(steps: [Step], chains: [List<Text>] = []) -> Plan fails Problem {
 
   choice = ordering.choose(steps, chains)
   Plan { ..report.measure(choice.order), is_known_smallest: choice.is_known_smallest }
+}
+
+// Tells whether the steps can run in the space that there is now, and if not, how much to free.
+// `done` names the steps that have already run, whose amounts `space` already shows. The plan and
+// the floor don't depend on `space`.
+pub fn assess(
+  steps: [Step],
+  chains: [List<Text>] = [],
+  space: Space,
+  done: [Text] = [],
+) -> Assessment fails Problem {
+  left = progress.left_after(steps, chains, done)
+  found = Outlook.of(left.steps, left.chains)
+  answer = Verdict.of(found.plan, found.floor, space)
+  Assessment { plan: found.plan, floor: found.floor, verdict: answer }
 }
 
 // Reports on the steps in the order that they're given, without moving any.

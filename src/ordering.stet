@@ -17,7 +17,8 @@ import ./schedule { is_best_first, is_complete }
 import ./search { is_lower_bound, runs_from }
 import ./stock { Step, fits_in_ints, is_enough, is_numbered, keeps_ties, puts_helpful_first }
 
-pub data Choice { order: List<Step>, is_known_smallest: Bool }
+// `numbers` and `links` are the quick order's, for a caller that goes on to look further.
+pub data Choice { order: List<Step>, is_known_smallest: Bool, numbers: List<Size>, links: Links }
 
 // An order that's found without a search. `numbers` is some order that keeps `links`.
 pub data Quick { order: List<Step>, numbers: List<Size>, links: Links }
@@ -50,13 +51,16 @@ pub fn choose(steps: [Step], chains: [List<Text>]) -> Choice fails Problem {
   proof naming.branches_are_seen(steps, chains, links)
   if joins.only_branch(links) {
     proof branches_never_join(steps, chains)
-    return Choice { order, is_known_smallest: true }
+    return Choice { order, is_known_smallest: true, numbers, links }
   }
 
-  if steps.size > search.max_steps { return Choice { order, is_known_smallest: false } }
+  if steps.size > search.max_steps {
+    return Choice { order, is_known_smallest: false, numbers, links }
+  }
+
   if not joins.any_among_few(links, numbers) {
     proof naming.chains_never_join(steps, chains, links)
-    return Choice { order, is_known_smallest: true }
+    return Choice { order, is_known_smallest: true, numbers, links }
   }
 
   found = search.best_order(steps, links)
@@ -70,12 +74,14 @@ pub fn choose(steps: [Step], chains: [List<Text>]) -> Choice fails Problem {
     no_order_beats_the_search(best, found, least, steps, chains, links)
   }
 
-  if report.improves_on(best, order) { return Choice { order: best, is_known_smallest: true } }
+  if report.improves_on(best, order) {
+    return Choice { order: best, is_known_smallest: true, numbers, links }
+  }
 
   // Either the quick order is as good, or the best one is too large for a Plan.
   is_known_smallest = not report.needs_less(best, order)
   prove is_known_smallest or not fits_in_ints(best)
-  Choice { order, is_known_smallest }
+  Choice { order, is_known_smallest, numbers, links }
 }
 
 // Orders any number of steps by their ranks. `plan` in headroom.stet says what these claims mean.
