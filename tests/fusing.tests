@@ -1,5 +1,6 @@
 import headroom { Step, measure, plan }
 import random
+import ./draws { for_random_steps, random_steps }
 import ./model { expect_valid, first_short, names, padded, smallest_reserve, step }
 
 test "a draining step runs early if the one after it frees more" {
@@ -17,23 +18,6 @@ test "a draining step runs early if the one after it needs a lot for a while" {
 test "a chain that adds up to more than an Int is refused without overflow" {
   steps = ["a", "b", "c"].map(name => step(name, Int.max_value(), Int.min_value()))
   expect plan(steps, [["a", "b", "c"]]) fails :too_large
-}
-
-// In half of the rounds the amounts are tiny, so that ranks often tie.
-fn random_steps(count: Size, round: Int, edit rng: random.Rng) -> List<Step> {
-  limit = if round % 2 == 0 { 3 } else { 30 }
-  List.filled_by(count, at => step("{at}", rng.below(2 * limit), rng.below(2 * limit + 1) - limit))
-}
-
-// Tries many sets of up to eight steps, and passes their names in a random order.
-fn for_random_steps<E>(check: fn([Step], [Text], edit random.Rng) fails E) fails E {
-  var rng = random.new(1)
-  for round in 0..4000 {
-    steps = random_steps(1 + rng.below(8), round, edit rng)
-    var shuffled = names(steps)
-    rng.shuffle(edit shuffled)
-    check(steps, shuffled, edit rng)
-  }
 }
 
 fn expect_smallest(steps: [Step], chains: [List<Text>]) {

@@ -104,3 +104,26 @@ pub fn expect_valid(plan: Plan, steps: [Step], chains: [List<Text>]) {
     expect names(plan.order).filter(name => chain.has(name)) == chain
   }
 }
+
+// A link into each step from the one just before it, in the first chain that has such a one.
+pub fn first_links(chains: [List<Text>]) -> List<List<Text>> {
+  var links = List<List<Text>>()
+  for chain in chains {
+    for at in 1..chain.size {
+      if not links.any(link => link[1] == chain[at]) { links.push([chain[at - 1], chain[at]]) }
+    }
+  }
+
+  links
+}
+
+// Whether some chain has this done step just after one that isn't done.
+pub fn is_done_too_soon(name: Str, waits_for: Str, chains: [List<Text>], done: [Text]) -> Bool {
+  done.has(name) and not done.has(waits_for) and any chain in chains {
+    any at in 1..chain.size { chain[at - 1] == waits_for and chain[at] == name }
+  }
+}
+
+pub fn levels_from(space: Int, order: [Step]) -> List<Int> {
+  List.filled_by(order.size, at => space + order[..at + 1].sum(each => each.change))
+}

@@ -1,0 +1,77 @@
+// Compares `assess` with the model and with `plan`, on random inputs.
+
+import headroom { Step, assess, plan }
+import ./draws { for_random_steps }
+import ./model {
+  expect_valid, first_links, first_short, is_done_too_soon, levels_from, names, padded,
+  smallest_reserve,
+}
+
+// Checks all that's said about these steps, and as many idle ones as it takes to have `count`.
+fn expect_sound(steps: [Step], count: Size, chains: [List<Text>], done: [Text]) {
+  given = padded(steps, count)
+  left = given.filter(each => not done.has(each.name))
+  rests = chains.map(chain => chain.filter(name => not done.has(name)))
+  busy = left.filter(each => steps.has(each))
+  smallest = smallest_reserve(busy, rests) else panic("the chains have no cycle")
+  loosest = smallest_reserve(busy, first_links(rests)) else panic("the chains have no cycle")
+
+  found = assess(given, chains, 0, done)
+  reserve = found.plan.reserve
+  expect_valid(found.plan, left, rests)
+  expect loosest <= found.floor <= smallest
+  expect found.plan.is_known_smallest == (found.floor == reserve)
+
+  planned = plan(left, rests)
+  expect found.plan.order == planned.order or reserve < planned.reserve
+  if planned.is_known_smallest { expect found.plan == planned }
+
+  for space in [max(found.floor - 1, 0), found.floor, reserve, reserve + 3] {
+    again = assess(given, chains, space, done)
+    expect again.plan == found.plan and again.floor == found.floor
+    match again.verdict {
+      :fits(spare, levels) => {
+        expect first_short(found.plan.order, space) is none and spare == space - reserve
+        expect levels == levels_from(space, found.plan.order)
+      }
+      :cannot_fit(to_free) => { expect space < found.floor and space + to_free == reserve }
+      :not_known(to_free) => {
+        expect found.floor <= space < reserve and space + to_free == reserve
+      }
+    }
+  }
+}
+
+test "the plan, the floor and the verdict are right, wherever an upgrade stopped" {
+  for_random_steps((steps, shuffled, edit rng) => {
+    chains = List.filled_by(4, _ => shuffled.filter(_ => rng.below(2) == 0))
+    done = shuffled.first_items(rng.below(4))
+    expect_sound(steps, steps.size, chains, done)
+    expect_sound(steps, 24, chains, done)
+  })
+}
+
+test "a done step is refused exactly when one just before it isn't done" {
+  for_random_steps((steps, shuffled, edit rng) => {
+    chains = List.filled_by(2, _ => shuffled.filter(_ => rng.below(2) == 0))
+    done = shuffled.filter(_ => rng.below(2) == 0)
+    _ = assess(steps, chains, 0, done) catch :done_too_soon(name, waits_for) {
+      expect is_done_too_soon(name, waits_for, chains, done)
+      return
+    }
+
+    expect not done.any(name => shuffled.any(other => is_done_too_soon(name, other, chains, done)))
+  })
+}
+
+test "a cycle is refused just as by `plan`, whichever steps are done" {
+  for_random_steps((steps, shuffled, edit rng) => {
+    chains =
+      List.filled_by(4, _ => List.filled_by(rng.below(4), _ => shuffled[rng.below(steps.size)]))
+    _ = plan(steps, chains) catch :cycle(cycle) {
+      done = names(steps).filter(_ => rng.below(2) == 0)
+      expect assess(steps, chains, 0, done) fails :cycle(same) and same == cycle
+      return
+    }
+  })
+}
