@@ -22,6 +22,9 @@ pub fn Block.then(self, next: Block) -> Block {
   Block { demand: max(@demand, next.demand - @change), change: @change + next.change }
 }
 
+// This block with time running backward, so that it starts at the level that it really ends at.
+pub fn Block.mirrored(self) -> Block { Block { demand: @demand + @change, change: -@change } }
+
 // Helpful blocks go first, from the easiest to start, since each raises the level for the next.
 // Those that drain the stock follow, from the one that gives back most of its demand, since the
 // later ones can use that again.

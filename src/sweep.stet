@@ -1,0 +1,73 @@
+// Improves an order by moving good steps ahead of worse ones, which never costs any reserve. It's
+// an insertion sort by rank, in which a step that meets one that it waits for is fused with it, and
+// they go on together. So unlike src/fuse.stet, it takes along all the steps before a join.
+
+import ./block { Block, outranks }
+import ./links { Links }
+import ./stock { Step }
+
+// Work is counted and not timed, so that the answer is the same on any machine. A unit is about one
+// look at a step or a link.
+pub data Budget { left: Size }
+
+pub fn Budget.is_spent(self) -> Bool { @left == 0 }
+
+fn Budget.spend(edit self, units: Size) { @left -= min(units, @left) }
+
+// The steps as they're seen in one direction of time. An order that's best in one direction is the
+// reverse of one that's best in the other, but a sweep finds different things in each.
+pub type View { pub readonly blocks: List<Block>, pub readonly waits_for: List<List<Size>> }
+
+pub fn View.forward(steps: [Step], links: Links) -> View {
+  View { blocks: steps.map(step => Block.of(step)), waits_for: links.before }
+}
+
+pub fn View.backward(steps: [Step], links: Links) -> View {
+  View { blocks: steps.map(step => Block.of(step).mirrored()), waits_for: links.after }
+}
+
+// Steps that run back to back.
+type Group { steps: List<Size>, block: Block }
+
+fn Group.then(take self, next: Group) -> Group {
+  Group { block: @block.then(next.block), steps: @steps + next.steps }
+}
+
+// What making a step's group costs, in a Budget's units.
+const group_cost = 20
+
+// Given an order that keeps the links, returns one that does too, and needs no more. Once the
+// budget is spent, no more steps move.
+pub fn View.sweep(self, order: [Size], edit budget: Budget) -> List<Size> {
+  var groups = List<Group>()
+
+  // For each step, the last one whose group was found to wait for it.
+  var awaited_by = List<Size?>.filled(@blocks.size, none)
+  for step in order {
+    var group = Group { steps: [step], block: @blocks[step] }, at = groups.size
+    budget.spend(group_cost)
+    @mark_awaited(group.steps, step, edit awaited_by, edit budget)
+    while at > 0 and outranks(group.block, groups[at - 1].block) and not budget.is_spent() {
+      at -= 1
+      budget.spend(groups[at].steps.size)
+      if groups[at].steps.any(other => awaited_by[other] == step) {
+        budget.spend(groups.size - at)
+        earlier = groups.remove(at)
+        @mark_awaited(earlier.steps, step, edit awaited_by, edit budget)
+        group = earlier.then(group)
+      }
+    }
+
+    groups.insert(at, group)
+  }
+
+  groups.flat_map(group => group.steps)
+}
+
+// Puts the mark on each step that one of these waits for.
+fn View.mark_awaited(self, steps: [Size], mark: Size, edit marks: [Size?], edit budget: Budget) {
+  for step in steps {
+    budget.spend(@waits_for[step].size)
+    for earlier in @waits_for[step] { marks[earlier] = mark }
+  }
+}
