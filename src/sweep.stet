@@ -26,6 +26,16 @@ pub fn View.backward(steps: [Step], links: Links) -> View {
   View { blocks: steps.map(step => Block.of(step).mirrored()), waits_for: links.after }
 }
 
+// The least level that the steps with these numbers can start at, in this order.
+pub fn View.demand_of(self, order: [Size]) -> i128 {
+  var demand: i128 = 0
+  for step in reverse order {
+    demand = max(@blocks[step].demand, demand - @blocks[step].change)
+  }
+
+  demand
+}
+
 // Steps that run back to back.
 type Group { steps: List<Size>, block: Block }
 
