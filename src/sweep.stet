@@ -39,7 +39,7 @@ pub fn View.demand_of(self, order: [Size]) -> i128 {
 // Steps that run back to back.
 type Group { steps: List<Size>, block: Block }
 
-fn Group.then(take self, next: Group) -> Group {
+fn Group.then(take self, take next: Group) -> Group {
   Group { block: @block.then(next.block), steps: @steps + next.steps }
 }
 
