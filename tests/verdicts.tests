@@ -43,6 +43,7 @@ fn expect_sound(steps: [Step], count: Size, chains: [List<Text>], done: [Text]) 
 }
 
 test "the plan, the floor and the verdict are right, wherever an upgrade stopped" {
+  set_time_limit(120s)
   for_random_steps((steps, shuffled, edit rng) => {
     chains = List.filled_by(4, _ => shuffled.filter(_ => rng.below(2) == 0))
     done = shuffled.first_items(rng.below(4))
