@@ -7,7 +7,7 @@ import ./problem { Problem }
 import ./schedule
 import ./stock { Step }
 
-// The steps that are still to run, and what's left of each chain.
+// The steps that are still to run, and what's left of each chain that still holds one back.
 pub data Left { steps: List<Step>, chains: List<List<Text>> }
 
 // Names and cycles are checked in the whole input, since a fault among the done steps is a fault.
@@ -18,7 +18,11 @@ pub fn left_after(steps: [Step], chains: [List<Text>], done: [Text]) -> Left fai
   cycle.refuse_any(steps, chains, links, schedule.best_first(links, ties))
 
   var rests = List<List<Text>>()
-  for chain in chains { rests.push(rest_of(chain, finished)) }
+  for chain in chains {
+    rest = chain[count_done(chain, finished)..]
+    if rest.size > 1 { rests.push(rest) }
+  }
+
   Left { steps: steps.filter(step => not finished.has(step.name)), chains: rests }
 }
 
@@ -31,12 +35,12 @@ fn known_names(names: [Text], steps: [Step]) -> Set<Text> fails Problem {
   given
 }
 
-// Cuts off the steps that are done, which all have to be at the chain's start.
-fn rest_of(chain: [Text], finished: Set<Text>) -> List<Text> fails Problem {
+// How many of a chain's steps are done. They all have to be at its start.
+fn count_done(chain: [Text], finished: Set<Text>) -> Size fails Problem {
   start = chain.find_where(name => not finished.has(name)) else chain.size
   for at in start + 1..chain.size {
     if finished.has(chain[at]) { fail :done_too_soon(chain[at], chain[at - 1]) }
   }
 
-  chain[start..]
+  start
 }

@@ -1,9 +1,9 @@
 fn named(names: [Text]) -> List<Step> { names.map(name => Step { name, need: 0, change: 0 }) }
 
 test "done steps are cut from the steps and from every chain, and may be given twice" {
-  chains: List<List<Text>> = [["a", "b", "c"], ["a"], [], ["d", "c"]]
+  chains: List<List<Text>> = [["a", "b", "c"], ["a"], [], ["b", "d", "c"]]
   expect left_after(named(["d", "c", "b", "a"]), chains, ["b", "a", "b"])
-    == Left { steps: named(["d", "c"]), chains: [["c"], [], [], ["d", "c"]] }
+    == Left { steps: named(["d", "c"]), chains: [["d", "c"]] }
 }
 
 test "a done step is refused with the step just before it, in whichever chain that is" {
