@@ -40,3 +40,7 @@ pub fn outranks(a: Block, b: Block) -> Bool { a.rank().is_before(b.rank()) }
 
 // A limit on both amounts. A fused block weighs no more than its parts, so fusing can't overflow.
 pub spec fn Block.weight(self) -> Int { max(@demand, @change) }
+
+// Whether the amounts are no larger than so many steps could make them, in either direction of
+// time.
+pub spec fn Block.is_within(self, count: Int) -> Bool { @weight() <= count * (1 << 64) }
