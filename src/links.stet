@@ -63,8 +63,15 @@ pub fn Links.all_go_forward(self) -> Bool {
 
 // Keeps only the first link into each step, which is from the first chain that gives it one.
 pub fn Links.first_only(self) -> Links {
+  claim result.before.size == @before.size
+  claim every step, before in @before { result.before[step] == before[..min(before.size, 1)] }
+
   var kept = Links { before: List.filled(@before.size, []), after: List.filled(@before.size, []) }
   for step, before in @before {
+    invariant kept.before.size == @before.size and every other, all in @before {
+      kept.before[other] == all[..if other < step { min(all.size, 1) } else { 0 }]
+    }
+
     if before.first() is some(earlier) { kept.add(earlier, step) }
   }
 
@@ -118,7 +125,7 @@ pub spec fn is_unknown(steps: [Step], chains: [List<Text>], name: Text) -> Bool 
   not has_name(steps, name) and any chain in chains { chain.has(name) }
 }
 
-spec fn has_name(steps: [Step], name: Text) -> Bool {
+pub spec fn has_name(steps: [Step], name: Text) -> Bool {
   any step in steps { step.name == name }
 }
 
@@ -185,11 +192,11 @@ pub spec fn is_cycle(names: [Text], chains: [List<Text>]) -> Bool {
 }
 
 // Whether some chain has one name just before the other.
-spec fn any_links(chains: [List<Text>], earlier: Text, later: Text) -> Bool {
+pub spec fn any_links(chains: [List<Text>], earlier: Text, later: Text) -> Bool {
   any chain in chains { has_link(chain, earlier, later) }
 }
 
-spec fn has_link(chain: [Text], earlier: Text, later: Text) -> Bool {
+pub spec fn has_link(chain: [Text], earlier: Text, later: Text) -> Bool {
   any at in 1..chain.size { chain[at - 1] == earlier and chain[at] == later }
 }
 

@@ -29,6 +29,10 @@ pub fn choose(steps: [Step], chains: [List<Text>]) -> Choice fails Problem {
     is_permutation(result.order, steps) and keeps_chains(result.order, chains)
   }
 
+  claim if succeeds {
+    result.links.matches(steps, chains) and is_complete(result.numbers, result.links)
+  }
+
   claim if succeeds and result.is_known_smallest { needs_least(result.order, steps, chains) }
   claim if succeeds and chains_only_branch(steps, chains) { result.is_known_smallest }
   claim if succeeds and steps.size <= 20 and not result.is_known_smallest {

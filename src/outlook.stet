@@ -2,25 +2,96 @@
 
 import ./floor
 import ./improve
+import ./links { Links, keeps_chains, names_are_valid }
+import ./naming
 import ./ordering
 import ./problem { Problem }
 import ./report { Plan }
-import ./search
-import ./stock { Step }
+import ./search { is_lower_bound }
+import ./stock { Step, fits_in_ints, is_enough }
 
 // The least reserve of any order that keeps the chains is from `floor` to the plan's.
 pub data Outlook { plan: Plan, floor: Int }
 
 pub fn Outlook.of(steps: [Step], chains: [List<Text>]) -> Outlook fails Problem {
+  claim if succeeds {
+    is_permutation(result.plan.order, steps) and keeps_chains(result.plan.order, chains)
+  }
+
+  claim if succeeds {
+    result.plan.is_accurate() and is_floor(result.floor, steps, chains)
+  }
+
+  claim if succeeds {
+    0 <= result.floor <= result.plan.reserve
+      and result.plan.is_known_smallest == (result.plan.reserve == result.floor)
+  }
+
+  claim if ordering.choose(steps, chains) returns choice {
+    if fits_in_ints(choice.order) { succeeds } else { fails :too_large }
+  }
+
+  claim if ordering.choose(steps, chains) returns choice {
+    if succeeds and result.plan.order != choice.order {
+      steps.size > 20 and not is_enough(choice.order, result.plan.reserve)
+    }
+  }
+
+  claim if ordering.choose(steps, chains) returns choice {
+    if succeeds and choice.is_known_smallest { result.plan.is_known_smallest }
+  }
+
+  claim never panics
+  claim terminates
+
   choice = ordering.choose(steps, chains)
   var plan = report.measure(choice.order)
-  least = if choice.is_known_smallest { plan.reserve } else { Int(floor.of(steps, choice.links)) }
+  least = if choice.is_known_smallest {
+    plan.reserve
+  } else {
+    bound = floor.of(steps, choice.links)
+    proof bound_is_a_floor(bound, steps, chains, choice.links)
+    Int(bound)
+  }
+
+  prove is_floor(least, steps, chains)
   if plan.reserve > least and search.max_steps < steps.size <= improve.max_steps {
     numbers = improve.better_order(steps, choice.links, choice.numbers, least)
     order = numbers.map(number => steps[number])
+    proof naming.complete_order_is_valid(order, numbers, steps, chains, choice.links)
     if report.improves_on(order, plan.order) { plan = report.measure(order) }
   }
 
   plan.is_known_smallest = plan.reserve == least
   Outlook { plan, floor: least }
+}
+
+// Whether no order that keeps the chains can run with less than this amount.
+pub spec fn is_floor(amount: Int, steps: [Step], chains: [List<Text>]) -> Bool {
+  every other: List<Step> {
+    every reserve: Int {
+      if is_permutation(other, steps)
+          and keeps_chains(other, chains)
+          and is_enough(other, reserve) {
+        amount <= reserve
+      }
+    }
+  }
+}
+
+proof fn bound_is_a_floor(bound: Int, steps: [Step], chains: [List<Text>], links: Links) {
+  require links.matches(steps, chains), names_are_valid(steps, chains)
+  require is_lower_bound(bound, steps, links)
+  claim every other: List<Step> {
+    every reserve: Int {
+      if is_permutation(other, steps)
+          and keeps_chains(other, chains)
+          and is_enough(other, reserve) {
+        bound <= reserve
+      }
+    }
+  } by {
+    naming.any_order_is_numbered(other, steps, chains, links)
+    search.numbers_run_alike(reserve, other, naming.numbers_of(other, steps), steps)
+  }
 }

@@ -56,7 +56,11 @@ pub fn needs_less(order: [Step], other: [Step]) -> Bool {
 }
 
 // The least that this order can start with, however large it is.
-pub fn reserve_of(order: [Step]) -> i128 { deepest_dip(order).0 }
+pub fn reserve_of(order: [Step]) -> i128 {
+  claim is_enough(order, result) and not is_enough(order, result - 1)
+
+  deepest_dip(order).0
+}
 
 // How far below its start the level goes, and the first step that takes it there.
 fn deepest_dip(order: [Step]) -> (i128, Size?) {
