@@ -2,7 +2,11 @@
 
 import ./block { Rank }
 import ./cycle
-import ./links { Links }
+import ./links {
+  Links, any_links, has_link, has_name, is_cycle, is_repeated, is_unknown, keeps_chains,
+  names_are_valid,
+}
+import ./naming
 import ./problem { Problem }
 import ./schedule
 import ./stock { Step }
@@ -12,13 +16,40 @@ pub data Left { steps: List<Step>, chains: List<List<Text>> }
 
 // Names and cycles are checked in the whole input, since a fault among the done steps is a fault.
 pub fn left_after(steps: [Step], chains: [List<Text>], done: [Text]) -> Left fails Problem {
+  claim if succeeds { result.steps == steps_left(steps, done) }
+  claim if succeeds { are_links_left(result.chains, chains, done) }
+  claim if succeeds { names_are_valid(result.steps, result.chains) }
+  claim if succeeds { is_real_progress(steps, chains, done) }
+
+  claim (fails :duplicate_name(_) or fails :unknown_step(_))
+    == not (names_are_valid(steps, chains) and are_known(done, steps))
+  claim if fails :duplicate_name(name) { is_repeated(steps, name) }
+  claim if fails :unknown_step(name) {
+    is_unknown(steps, chains, name) or (done.has(name) and not has_name(steps, name))
+  }
+
+  claim if fails :cycle(names) { is_cycle(names, chains) }
+  claim if fails :done_too_soon(name, waits_for) { is_too_soon(name, waits_for, chains, done) }
+  claim never fails :too_large
+  claim never panics
+  claim terminates
+
   links = Links.of(steps, chains)
   finished = known_names(done, steps)
   ties = List.filled(steps.size, Rank { drains: false, key: 0 })
-  cycle.refuse_any(steps, chains, links, schedule.best_first(links, ties))
+  numbers = schedule.best_first(links, ties)
+  cycle.refuse_any(steps, chains, links, numbers)
+  spec whole = numbers.map(number => steps[number])
+  proof naming.has_every_step(whole, numbers, steps)
+  proof naming.chains_are_kept(whole, numbers, steps, chains, links)
 
   var rests = List<List<Text>>()
-  for chain in chains {
+  for at, chain in chains {
+    invariant are_links_left(rests, chains[..at], done) and none_is_too_soon(chains[..at], done)
+    invariant every kept in rests {
+      every name in kept { has_name(steps, name) and not done.has(name) }
+    }
+
     rest = chain[count_done(chain, finished)..]
     if rest.size > 1 { rests.push(rest) }
   }
@@ -28,19 +59,81 @@ pub fn left_after(steps: [Step], chains: [List<Text>], done: [Text]) -> Left fai
 
 // Returns the names as a set, if each is a step's.
 fn known_names(names: [Text], steps: [Step]) -> Set<Text> fails Problem {
+  claim succeeds == are_known(names, steps)
+  claim if fails {
+    fails :unknown_step(name) and names.has(name) and not has_name(steps, name)
+  }
+
+  claim if succeeds {
+    every name: Text { result.has(name) == names.has(name) }
+  }
+
   given = Set.of(names)
   var unknown = copy given
-  for step in steps { unknown.swap_remove(step.name) }
+  for at, step in steps {
+    invariant every name in names { unknown.has(name) == not has_name(steps[..at], name) }
+
+    unknown.swap_remove(step.name)
+  }
+
   if names.first_where(name => unknown.has(name)) is some(name) { fail :unknown_step(name) }
   given
 }
 
 // How many of a chain's steps are done. They all have to be at its start.
 fn count_done(chain: [Text], finished: Set<Text>) -> Size fails Problem {
+  claim if succeeds {
+    result <= chain.size and every at, name in chain { finished.has(name) == (at < result) }
+  }
+
+  claim if fails {
+    fails :done_too_soon(name, waits_for)
+      and finished.has(name)
+      and not finished.has(waits_for)
+      and has_link(chain, waits_for, name)
+  }
+
   start = chain.find_where(name => not finished.has(name)) else chain.size
   for at in start + 1..chain.size {
     if finished.has(chain[at]) { fail :done_too_soon(chain[at], chain[at - 1]) }
   }
 
   start
+}
+
+pub spec fn steps_left(steps: [Step], done: [Text]) -> [Step] {
+  steps.filter(step => not done.has(step.name))
+}
+
+// Whether `rests` has just those of the chains' links that are between steps that aren't done.
+pub spec fn are_links_left(rests: [List<Text>], chains: [List<Text>], done: [Text]) -> Bool {
+  every earlier: Text {
+    every later: Text {
+      any_links(rests, earlier, later)
+        == (any_links(chains, earlier, later) and not done.has(earlier) and not done.has(later))
+    }
+  }
+}
+
+// Whether some order keeps the chains, and no done step still waits for another.
+pub spec fn is_real_progress(steps: [Step], chains: [List<Text>], done: [Text]) -> Bool {
+  none_is_too_soon(chains, done)
+    and any order: List<Step> { is_permutation(order, steps) and keeps_chains(order, chains) }
+}
+
+spec fn none_is_too_soon(chains: [List<Text>], done: [Text]) -> Bool {
+  every chain in chains {
+    every at in 1..chain.size {
+      if done.has(chain[at]) { done.has(chain[at - 1]) }
+    }
+  }
+}
+
+// Whether this step is done, and a chain has it just after the other, which isn't.
+pub spec fn is_too_soon(name: Text, waits_for: Text, chains: [List<Text>], done: [Text]) -> Bool {
+  done.has(name) and not done.has(waits_for) and any_links(chains, waits_for, name)
+}
+
+pub spec fn are_known(names: [Text], steps: [Step]) -> Bool {
+  every name in names { has_name(steps, name) }
 }
