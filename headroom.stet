@@ -4,14 +4,15 @@
 pub module
 
 import ./src/links {
-  chains_join, chains_only_branch, is_cycle, is_repeated, is_unknown, keeps_chains, names_are_valid,
+  chains_join, chains_only_branch, has_name, is_cycle, is_repeated, is_unknown, keeps_chains,
+  names_are_valid,
 }
 import ./src/ordering { best_orders_fit, needs_least }
-import ./src/outlook { Outlook }
+import ./src/outlook { Outlook, is_floor }
 import ./src/problem
-import ./src/progress
+import ./src/progress { are_known, is_real_progress, is_too_soon, steps_left }
 import ./src/report
-import ./src/stock { fits_in_ints, is_enough, keeps_ties, puts_helpful_first }
+import ./src/stock { fits_in_ints, is_enough, keeps_ties, levels_fit, puts_helpful_first }
 import ./src/verdict
 
 pub type Need = stock.Need
@@ -128,6 +129,12 @@ pub fn plan(steps: [Step], chains: [List<Text>] = []) -> Plan fails Problem {
   }
 
   claim if fails :too_large { ordering.choose(steps, chains) succeeds }
+  claim if succeeds {
+    ordering.choose(steps, chains) returns choice
+      and result.is_known_smallest == choice.is_known_smallest
+  }
+
+  claim never fails :done_too_soon(_, _)
 
   claim never panics
   claim terminates
@@ -145,10 +152,115 @@ pub fn assess(
   space: Space,
   done: [Text] = [],
 ) -> Assessment fails Problem {
+  spec to_run = steps_left(steps, done)
+
+  // Each step that's left runs once, each chain keeps its order, and the plan's report is right.
+  claim if succeeds {
+    is_permutation(result.plan.order, to_run)
+      and keeps_chains(result.plan.order, chains)
+      and result.plan.is_accurate()
+  }
+
+  // If I'm told that it fits, I never run short.
+  claim if succeeds and result.verdict is :fits(_, _) { is_enough(result.plan.order, space) }
+
+  // If I'm told that it can't fit, no order that keeps my chains runs in my space.
+  claim every other: List<Step> {
+    if succeeds
+        and result.verdict is :cannot_fit(_)
+        and is_permutation(other, to_run)
+        and keeps_chains(other, chains) {
+      not is_enough(other, space)
+    }
+  }
+
+  // No order runs below the floor, and the plan says that it's the smallest just if it's down to
+  // it.
+  claim if succeeds {
+    is_floor(result.floor, to_run, chains)
+      and result.floor <= result.plan.reserve
+      and result.plan.is_known_smallest == (result.plan.reserve == result.floor)
+  }
+
+  // The verdict and its amounts follow from the reserve, the floor and the space.
+  claim if succeeds { result.verdict.is_right(result.plan, result.floor, space) }
+
+  // The order is `plan`'s for what's left unless it needs less, and what `plan` knows isn't lost.
+  claim if progress.left_after(steps, chains, done) returns left {
+    if plan(left.steps, left.chains) returns planned {
+      if succeeds {
+        (result.plan.order == planned.order or result.plan.reserve < planned.reserve)
+          and if planned.is_known_smallest { result.floor == planned.reserve }
+      }
+    } else {
+      fails :too_large
+    }
+  }
+
+  // The plan and the floor come from a call that isn't given the space, and the space only gets an
+  // input refused if it's enough and leaves a level too large for an Int.
+  claim if progress.left_after(steps, chains, done) returns left {
+    if Outlook.of(left.steps, left.chains) returns found {
+      if space >= found.plan.reserve and not levels_fit(found.plan.order, space) {
+        fails :too_large
+      } else {
+        succeeds and result.plan == found.plan and result.floor == found.floor
+      }
+    }
+  }
+
+  // Otherwise amounts are only refused if `plan` refuses what's left.
+  claim if fails :too_large {
+    progress.left_after(steps, chains, done) returns left
+      and (Outlook.of(left.steps, left.chains) succeeds
+        or plan(left.steps, left.chains) fails :too_large)
+  }
+
+  // Bad names, cycles and steps done too soon are all refused, and each such problem is real.
+  claim if succeeds { is_real_progress(steps, chains, done) }
+  claim (fails :duplicate_name(_) or fails :unknown_step(_))
+    == not (names_are_valid(steps, chains) and are_known(done, steps))
+  claim if fails :duplicate_name(name) { is_repeated(steps, name) }
+  claim if fails :unknown_step(name) {
+    is_unknown(steps, chains, name) or (done.has(name) and not has_name(steps, name))
+  }
+
+  claim if fails :cycle(names) { is_cycle(names, chains) }
+  claim if fails :done_too_soon(name, waits_for) { is_too_soon(name, waits_for, chains, done) }
+
+  claim never panics
+  claim terminates
+
   left = progress.left_after(steps, chains, done)
+  proof progress.chains_are_kept_alike(left.chains, steps, chains, done)
   found = Outlook.of(left.steps, left.chains)
+  proof plan_is_only_bettered(left.steps, left.chains)
   answer = Verdict.of(found.plan, found.floor, space)
   Assessment { plan: found.plan, floor: found.floor, verdict: answer }
+}
+
+// If I free what I'm told to, it fits. The levels are then the plan's own, so none is too large.
+pub proof fn freeing_is_enough(
+  steps: [Step],
+  chains: [List<Text>],
+  space: Space,
+  done: [Text],
+  more: Space,
+) {
+  claim if assess(steps, chains, space, done) returns first {
+    if first.verdict is :cannot_fit(to_free) | :not_known(to_free) and more == space + to_free {
+      assess(steps, chains, more, done) returns second and second.verdict is :fits(0, _)
+    }
+  }
+}
+
+proof fn plan_is_only_bettered(steps: [Step], chains: [List<Text>]) {
+  claim if Outlook.of(steps, chains) returns found {
+    if plan(steps, chains) returns planned {
+      (found.plan.order == planned.order or found.plan.reserve < planned.reserve)
+        and if planned.is_known_smallest { found.floor == planned.reserve }
+    }
+  }
 }
 
 // Reports on the steps in the order that they're given, without moving any.

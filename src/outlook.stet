@@ -41,6 +41,7 @@ pub fn Outlook.of(steps: [Step], chains: [List<Text>]) -> Outlook fails Problem 
     if succeeds and choice.is_known_smallest { result.plan.is_known_smallest }
   }
 
+  claim if succeeds or fails :too_large { ordering.choose(steps, chains) succeeds }
   claim never panics
   claim terminates
 

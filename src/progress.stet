@@ -19,6 +19,7 @@ pub fn left_after(steps: [Step], chains: [List<Text>], done: [Text]) -> Left fai
   claim if succeeds { result.steps == steps_left(steps, done) }
   claim if succeeds { are_links_left(result.chains, chains, done) }
   claim if succeeds { names_are_valid(result.steps, result.chains) }
+  claim if succeeds { has_an_order(result.steps, result.chains) }
   claim if succeeds { is_real_progress(steps, chains, done) }
 
   claim (fails :duplicate_name(_) or fails :unknown_step(_))
@@ -54,6 +55,7 @@ pub fn left_after(steps: [Step], chains: [List<Text>], done: [Text]) -> Left fai
     if rest.size > 1 { rests.push(rest) }
   }
 
+  proof rest_has_an_order(whole, rests, steps, chains, done)
   Left { steps: steps.filter(step => not finished.has(step.name)), chains: rests }
 }
 
@@ -117,8 +119,11 @@ pub spec fn are_links_left(rests: [List<Text>], chains: [List<Text>], done: [Tex
 
 // Whether some order keeps the chains, and no done step still waits for another.
 pub spec fn is_real_progress(steps: [Step], chains: [List<Text>], done: [Text]) -> Bool {
-  none_is_too_soon(chains, done)
-    and any order: List<Step> { is_permutation(order, steps) and keeps_chains(order, chains) }
+  has_an_order(steps, chains) and none_is_too_soon(chains, done)
+}
+
+pub spec fn has_an_order(steps: [Step], chains: [List<Text>]) -> Bool {
+  any order: List<Step> { is_permutation(order, steps) and keeps_chains(order, chains) }
 }
 
 spec fn none_is_too_soon(chains: [List<Text>], done: [Text]) -> Bool {
@@ -136,4 +141,44 @@ pub spec fn is_too_soon(name: Text, waits_for: Text, chains: [List<Text>], done:
 
 pub spec fn are_known(names: [Text], steps: [Step]) -> Bool {
   every name in names { has_name(steps, name) }
+}
+
+// The chains that are left ask just what the whole ones do of the steps that are left.
+pub proof fn chains_are_kept_alike(
+  rests: [List<Text>],
+  steps: [Step],
+  chains: [List<Text>],
+  done: [Text],
+) {
+  require are_links_left(rests, chains, done)
+  claim every order: List<Step> {
+    if is_permutation(order, steps_left(steps, done)) {
+      keeps_chains(order, rests) == keeps_chains(order, chains)
+    }
+  }
+}
+
+// An order of all the steps is still one with the done steps taken out.
+proof fn rest_has_an_order(
+  whole: [Step],
+  rests: [List<Text>],
+  steps: [Step],
+  chains: [List<Text>],
+  done: [Text],
+) {
+  require is_permutation(whole, steps),
+    keeps_chains(whole, chains),
+    are_links_left(rests, chains, done)
+  claim is_permutation(steps_left(whole, done), steps_left(steps, done))
+  claim keeps_chains(steps_left(whole, done), rests)
+
+  permutation_filter(whole, steps, step => not done.has(step.name))
+  rest_keeps_chains(whole, chains, done)
+}
+
+proof fn rest_keeps_chains(order: [Step], chains: [List<Text>], done: [Text]) {
+  require keeps_chains(order, chains)
+  claim keeps_chains(steps_left(order, done), chains)
+
+  if order.size > 0 { rest_keeps_chains(order[..order.size - 1], chains, done) }
 }
