@@ -28,7 +28,6 @@ pub fn of(steps: [Step], links: Links) -> i128 {
       if is_complete(other, links) and runs_from(level, other, steps) { is_enough(order, level) }
     }
   } by {
-    prove is_complete(other, loose)
     no_order_needs_less(order, numbers, other, level, ranks, steps, loose)
   }
 
@@ -53,7 +52,6 @@ proof fn no_order_needs_less(
   claim is_enough(order, level)
 
   spec other = theirs.map(number => steps[number])
-  search.numbers_run_alike(level, other, theirs, steps)
   schedule.reaches_as_far(numbers, theirs, theirs.size, links)
   if links.is_empty() {
     forest.unfused_is_whole(ranks, steps, links)
@@ -73,7 +71,6 @@ proof fn no_order_needs_less(
       if grown.explains(ranks, steps, links) { is_enough(order, level) }
     } by {
       least.forest_suits(numbers, grown, ranks, steps, links)
-      prove agree_at_joins(numbers, grown.draft, links)
       least.best_first_wins(order, numbers, other, theirs, level, grown, ranks, steps, links)
     }
   }

@@ -29,8 +29,6 @@ pub fn better_order(steps: [Step], links: Links, start: [Size], floor: Int) -> L
   var best = copy start, least = forward.demand_of(start)
   var budget = Budget { left: max_work }, rng = random.new(1)
   for round in 0..max_rounds {
-    invariant best.size == start.size and are_below(best, steps.size)
-
     if least <= floor or budget.is_spent() { break }
 
     // Sweeps alone often find the best order, so each direction has a turn with no shaking.
@@ -66,8 +64,6 @@ fn shaken(take order: List<Size>, pulls: Int, view: View, edit rng: random.Rng) 
   claim result.size == (old order).size and are_below(result, view.blocks.size)
 
   for _ in 0..pulls {
-    invariant order.size == (old order).size and are_below(order, view.blocks.size)
-
     from = rng.below(order.size)
     pull_last(edit order[rng.below(from + 1)..from + 1], view)
   }

@@ -55,7 +55,6 @@ pub fn Outlook.of(steps: [Step], chains: [List<Text>]) -> Outlook fails Problem 
     Int(bound)
   }
 
-  prove is_floor(least, steps, chains)
   if plan.reserve > least and search.max_steps < steps.size <= improve.max_steps {
     numbers = improve.better_order(steps, choice.links, choice.numbers, least)
     order = numbers.map(number => steps[number])

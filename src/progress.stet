@@ -47,9 +47,6 @@ pub fn left_after(steps: [Step], chains: [List<Text>], done: [Text]) -> Left fai
   var rests = List<List<Text>>()
   for at, chain in chains {
     invariant are_links_left(rests, chains[..at], done) and none_is_too_soon(chains[..at], done)
-    invariant every kept in rests {
-      every name in kept { has_name(steps, name) and not done.has(name) }
-    }
 
     rest = chain[count_done(chain, finished)..]
     if rest.size > 1 { rests.push(rest) }
@@ -173,12 +170,4 @@ proof fn rest_has_an_order(
   claim keeps_chains(steps_left(whole, done), rests)
 
   permutation_filter(whole, steps, step => not done.has(step.name))
-  rest_keeps_chains(whole, chains, done)
-}
-
-proof fn rest_keeps_chains(order: [Step], chains: [List<Text>], done: [Text]) {
-  require keeps_chains(order, chains)
-  claim keeps_chains(steps_left(order, done), chains)
-
-  if order.size > 0 { rest_keeps_chains(order[..order.size - 1], chains, done) }
 }

@@ -82,8 +82,6 @@ pub fn View.sweep(self, order: [Size], edit budget: Budget) -> List<Size> {
     @mark_awaited(group.steps, step, edit awaited_by, edit budget)
     while at > 0 and outranks(group.block, groups[at - 1].block) and not budget.is_spent() {
       invariant awaited_by.size == @blocks.size and size_of(groups) + group.steps.size == done + 1
-      invariant every each in groups { are_below(each.steps, @blocks.size) }
-      invariant at <= groups.size and are_below(group.steps, @blocks.size)
 
       at -= 1
       budget.spend(groups[at].steps.size)
