@@ -2,6 +2,7 @@
 
 ## Open questions
 - With a space close to the largest Int, `assess` can refuse a better order's levels as too large where those of `plan`'s order would have fitted. Rule 8 would forbid that, but the plan mustn't depend on the space, and the request for `assess` allows the refusal in so many words. So rule 8 is read as being about the plan, and not the levels from my space. Is that right?
+- An unknown name among the done steps is refused just as one in a chain is, so its message says "a chain has …". Should that be reworded for both? It would change what `plan` prints.
 
 ## Rules that always hold
 1. If I start with the reported reserve, I never run short, either during a step or after it.

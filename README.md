@@ -29,12 +29,12 @@ the tightest is install
 demo/main.stet is a longer example. `stet build demo/main.stet -o tmp/demo` builds it.
 
 ## Using it
-`plan(steps, chains)` chooses an order, and `chains` may be left out. `measure(steps)` reports on an order of your own.
+`plan(steps, chains)` chooses an order, and `chains` may be left out. `measure(steps)` reports on an order of your own. `assess` tells whether the steps fit in the space that you have, and has [its own section](#does-it-fit).
 
 - **A step** has a `name` of its own. It holds `need` while it runs, and leaves the level `change` higher than it found it: positive if it frees stock, and negative if it leaves some used. If it leaves more used than its need, the larger amount counts. A need can't be negative, so check one from outside with `Need.of(number)`.
 - **A chain** is the names of steps that have to run in that order. Other steps may run between them, and chains may share steps.
 
-Both calls return a `Plan`:
+`plan` and `measure` return a `Plan`:
 
 | Field | What it is |
 |-|-|
@@ -51,11 +51,48 @@ Or they fail with a `Problem`, which for `measure` can only be the last of these
 | Problem | When |
 |-|-|
 | `:duplicate_name(name)` | Two steps have one name |
-| `:unknown_step(name)` | A chain has a name that no step has |
+| `:unknown_step(name)` | A chain has a name that no step has, or `assess` is told that one is done |
 | `:cycle(names)` | The chains put each of these steps before the next, and the last before the first |
+| `:done_too_soon(step, waits_for)` | Only from `assess`: `step` is done, and `waits_for`, which a chain has just before it, isn't |
 | `:too_large` | The order's reserve or one of its levels doesn't fit in an Int. `plan` doesn't look for another order just because of that |
 
-## How it chooses
+## Does it fit?
+`assess(steps, chains, space, done)` takes the space that you have now, and the names of the steps that have already run. `chains` and `done` may be left out, as in `assess(steps, space: 700)`. A space can't be negative, so check one from outside with `Space.of(number)`.
+
+```stet
+found = headroom.assess(steps, [["install", "remove old version"]], 480, ["rebuild index"])
+match found.verdict {
+  :fits(spare, _) => Console.print("go ahead, with {spare} to spare")
+  :cannot_fit(to_free) => Console.print("no order fits, so free {to_free}")
+  :not_known(to_free) => Console.print("free {to_free} to be sure")
+}
+```
+```text
+no order fits, so free 20
+```
+
+Done steps are left out, and their amounts are ignored, since your space already shows them. A name that's given twice counts once. It returns an `Assessment`:
+
+| Field | What it is |
+|-|-|
+| `plan` | A `Plan` for the steps that are left. It has `plan`'s order for them, unless one that needs less was found. `is_known_smallest` is true exactly when its reserve equals the floor |
+| `floor` | An amount below which no order that keeps the chains can run |
+| `verdict` | `:fits(spare, levels)` if the space is at least the reserve, with the level after each step, starting from the space. `:cannot_fit(to_free)` if it's below the floor. Otherwise `:not_known(to_free)`. Freeing `to_free` lets this plan's order run |
+
+The plan and the floor don't depend on the space. Where `plan` knows that its reserve is the smallest, that's the floor. Otherwise the floor is what the steps would need if each waited only for the step just before it in the first chain that still gives it one (src/floor.stet), so it helps to list the chains that matter most first.
+
+Repeated names, unknown names and cycles are refused as by `plan`, even among done steps. Amounts are `:too_large` if `plan` would refuse the steps that are left, or if they fit and a level from your space is too large for an Int.
+
+### How far it searches
+If **21 to 10,000 steps** are left, and `plan`'s order needs more than the floor, `assess` looks for a better one (src/improve.stet). With more steps, you get `plan`'s order.
+
+Each round sweeps the order once in each direction of time. A sweep moves good steps ahead of worse ones, along with all that they wait for (src/sweep.stet). From the third round on, up to four steps are first pulled out of place, as a generator with a fixed seed picks them. It stops at the floor, after 1,000 rounds, or after about 100 million looks at a step or a link, whichever comes first. It reads no clock, so the answer is the same on any machine.
+
+It needn't find the best order, though it has for every upgrade of packages that the tests try. For one of 30 packages, `plan` asks for 2493 and `assess` for 1756, and for one of 100, it's 4755 and 3318.
+
+The search took at most 0.2 s. With a million steps, `assess` took up to 2.4 times as long as `plan`.
+
+## How `plan` chooses
 Helpful steps go first, from the smallest need. Those that drain the stock follow, from the one that gives back most of what it took (src/block.stet). A step that holds back a better one is fused with it, and they're ranked together (src/fuse.stet). Then the best step that no chain holds back always runs next (src/schedule.stet).
 
 If the order that you gave keeps the chains, and `measure` gives it a smaller reserve, that's taken in its place. The result is the *quick order*, and it needs the smallest reserve unless chains join.
@@ -85,16 +122,30 @@ These are claims on `plan` in headroom.stet, and hold for every input. The first
 - Names are refused exactly when one is repeated or unknown, and the name in the problem is such a one.
 - A cycle is only reported if no order keeps the chains. Its names are all different, and the chains have each just before the next, and the last just before the first.
 
+These are claims on `assess`, or just below it:
+- If you're told that it fits, you never run short from your space, and the spare amount and the levels are right.
+- If you're told that it can't fit, no order that keeps your chains runs in your space. None runs below the floor.
+- If you free just what you're told to, it fits, with none spare.
+- Whatever the verdict, each step that's left is in the order exactly once, each chain keeps its order, and the plan's reserve, levels and tightest step are right.
+- The verdict follows from the space, the reserve and the floor as the table says. The plan says that it's the smallest exactly when its reserve equals the floor.
+- The plan and the floor don't depend on the space.
+- The order is the one that `plan` gives for the steps and links that are left, or else needs less. If `plan` says that its reserve is the smallest, that's the floor.
+- A repeated name, an unknown name, a cycle or a step that's done too soon is always refused, and the names in such a problem are at fault. Amounts are refused only in the two cases above.
+- Every call comes to an end, and none panics.
+
 To follow the proof that the reserve is the smallest, read src/pool.stet (one fusion does no harm), src/forest.stet (what all the fusing leaves) and src/least.stet (so the best step can always go next). For the search, read src/proofs/search.stet.
 
-**Where the proofs stop.** They assume that memory doesn't run out, and rely on the claims of Stet's standard library. They don't say how near the smallest the reserve is if the chains of more than 20 steps join, or which fault is reported if there are several.
+**Where the proofs stop.** They assume that memory doesn't run out, and rely on the claims of Stet's standard library and its `random`, some of which are assumed there. They don't say how near the smallest the reserve or the floor is if the chains of more than 20 steps join, or which fault is reported if there are several.
 
 ## What's only tested
 - The rest of which order is returned, when several need the smallest reserve, such as that helpful steps go from the smallest need.
+- That the floor is as high as the first links make it. tests/verdicts.tests checks that against an exhaustive search, and that a cycle has the same names as from `plan`.
+- That `assess` finds better orders. tests/searching.tests expects the smallest reserve for upgrades of up to 100 packages, with random amounts and listed in any order, and for 200 small tangles.
+- That `assess` takes under two seconds for 1,000 steps, and at most two seconds more than three calls of `plan` for more. test/assessing.stet times up to 100,000 steps.
 - The wording of each problem.
 - That 20 steps take under a second, and that chains that don't join aren't searched. test/small.stet times both.
 - That large inputs don't take quadratic time. test/large.stet plans 200,000 steps with chains of ten shapes, and each plan has a limit that's scaled to the machine.
 
 The tests also check the proved rules by other means, in case a claim says the wrong thing. They compare the reserve with an exhaustive search, for 16,000 random cases of up to eight steps, 48 of up to 20 whose chains may join, and 300 of up to 60 whose chains don't. test/large.stet checks the order, levels, reserve and tightest step of each of its plans, and compares the reserve with a second algorithm's unless the chains join.
 
-`plan` is never worse than the order given, or than the quick order, because it compares their reserves as it runs. No other rule rests on a check of the answer at run time.
+`plan` is never worse than the order given, or than the quick order, because it compares their reserves as it runs, and `assess` is never worse than `plan` for the same reason. No other rule rests on a check of the answer at run time.

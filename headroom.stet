@@ -174,8 +174,7 @@ pub fn assess(
     }
   }
 
-  // No order runs below the floor, and the plan says that it's the smallest just if it's down to
-  // it.
+  // No order runs below the floor. The plan says that it's the smallest exactly if it reaches that.
   claim if succeeds {
     is_floor(result.floor, to_run, chains)
       and result.floor <= result.plan.reserve
