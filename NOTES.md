@@ -1,18 +1,20 @@
 # Notes
 
 ## Open questions
-- With a space close to the largest Int, `assess` can refuse a better order's levels as too large where those of `plan`'s order would have fitted. Rule 8 would forbid that, but the plan mustn't depend on the space, and the request for `assess` allows the refusal in so many words. So rule 8 is read as being about the plan, and not the levels from my space. Is that right?
-- An unknown name among the done steps is refused just as one in a chain is, so its message says "a chain has …". Should that be reworded for both? It would change what `plan` prints.
+- The request for a last step doesn't say what happens if a chain has another step after it. No order can keep both that chain (rule 4) and the last step (rule 16), so it's refused, even if those steps are done. The problem is a new one, `:cannot_be_last`, since the chains themselves have no cycle. Is that right?
+- A last step can raise the reserve so far that the order which a search found for the others has a level too large for an Int, while their quick order doesn't. Keeping the searched order, as the request asks, would get the plan refused, which rule 8 forbids. So just then the others run in the quick order, and the plan only says that it's the smallest if the last step has nothing to spare (rule 6). Is that right?
 
 ## Rules that always hold
+If I name a last step, then wherever a rule compares a plan with other orders, only those that end with that step count. The quick order is then that of the other steps, followed by the last.
+
 1. If I start with the reported reserve, I never run short, either during a step or after it.
 2. With any smaller reserve, that order runs short.
 3. Each of my steps is in the order exactly once, unless I said that it's done.
 4. Each of my chains keeps its order.
 5. If I give no chains, or chains that don't join, no other order that keeps them needs a smaller reserve.
 6. If a plan says that its reserve is the smallest, no order that keeps my chains needs less.
-7. With at most 20 steps left, and amounts that stay inside an Int, I get the smallest reserve, and the plan says so.
-8. Searching never makes a plan need more than the quick order does, and never gets a plan refused.
+7. With at most 20 steps left besides any last step, and amounts that stay inside an Int, I get the smallest reserve, and the plan says so.
+8. Searching never makes a plan need more than the quick order does, and never gets a plan refused. This is about the plan, and not the levels from my space.
 9. If the order that I gave keeps my chains, the plan never needs more than `measure` reports for the steps that are left of it.
 10. The levels are the ones that I'll really see, and the tightest step has nothing to spare.
 11. If my input is refused, the problem is a real one, and any names in it are at fault. No input makes a call panic.
@@ -20,11 +22,14 @@
 13. If I'm told that it can't fit, no order that keeps my chains runs in my space.
 14. If I free what I'm told to, it fits, unless a level is then too large for an Int.
 15. The plan and the floor don't depend on my space, and the same input gives the same answer on any machine.
+16. If I name a last step and get a plan, no step runs after it.
+17. If I name none, my plan, floor and verdict are just what they'd be if no step could be named.
 
 ## Other rules
 - With no chains, steps that are equally good to run next stay in the order that they were given.
 - A plan of at most 20 steps takes under a second.
 - `assess` takes under two seconds for up to 1,000 steps with a few links each, and for more, at most two seconds more than three calls of `plan`.
-- If an input to `assess` has several faults, a bad name is reported first, then a cycle, then a step that was done too soon.
+- If an input to `assess` has several faults, a bad name is reported first, then a cycle, then a last step that was done too soon, then any other that was, then a chain that goes on after the last step.
+- An unknown name has the same message wherever it was given: `no step is named "reboot"`.
 - Names are compared byte for byte, and any text is a name.
 - A chain with one step, or none, holds nothing back, and a chain may be given twice.
