@@ -15,7 +15,7 @@ pub Problem is Shown {
   fn text(self) -> Text {
     match self {
       :duplicate_name(name) => "two steps are named \"{name}\""
-      :unknown_step(name) => "a chain has \"{name}\", which isn't a step"
+      :unknown_step(name) => "no step is named \"{name}\""
       :cycle(names) => "the chains form a cycle: {(names + names.first_items(1)).join(" -> ")}"
       :done_too_soon(step, waits_for) =>
         "\"{step}\" is done, but waits for \"{waits_for}\", which isn't"

@@ -43,7 +43,7 @@ test "a cycle leaves out the steps that only lead to it or wait for it" {
 
 test "problems are worded for people" {
   expect "{Problem.duplicate_name("a")}" == `two steps are named "a"`
-  expect "{Problem.unknown_step("a")}" == `a chain has "a", which isn't a step`
+  expect "{Problem.unknown_step("a")}" == `no step is named "a"`
   expect "{Problem.cycle(["a", "b"])}" == "the chains form a cycle: a -> b -> a"
   expect "{Problem.done_too_soon("b", "a")}" == `"b" is done, but waits for "a", which isn't`
   expect "{Problem.too_large}" == "the reserve or a level is too large for an Int"
