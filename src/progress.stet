@@ -1,4 +1,5 @@
-// Takes the steps that are already done out of an upgrade.
+// Takes the steps that are already done out of an upgrade, and sets aside the one that's to run
+// last.
 
 import ./block { Rank }
 import ./cycle
@@ -12,10 +13,12 @@ import ./schedule
 import ./stock { Step }
 
 // The steps that are still to run, and what's left of each chain that still holds one back.
-pub data Left { steps: List<Step>, chains: List<List<Text>> }
+// If one is to run last, it's in neither.
+pub data Left { steps: List<Step>, chains: List<List<Text>>, last: Step? = none }
 
 // Names and cycles are checked in the whole input, since a fault among the done steps is a fault.
-pub fn left_after(steps: [Step], chains: [List<Text>], done: [Text]) -> Left fails Problem {
+pub fn left_after(steps: [Step], chains: [List<Text>], done: [Text], last: Str? = none) -> Left
+    fails Problem {
   claim if succeeds { result.steps == steps_left(steps, done) }
   claim if succeeds { are_links_left(result.chains, chains, done) }
   claim if succeeds { names_are_valid(result.steps, result.chains) }
@@ -37,12 +40,15 @@ pub fn left_after(steps: [Step], chains: [List<Text>], done: [Text]) -> Left fai
 
   links = Links.of(steps, chains)
   finished = known_names(done, steps)
+  if last is some(name) and not steps.any(step => step.name == name) { fail :unknown_step(name) }
   ties = List.filled(steps.size, Rank { drains: false, key: 0 })
   numbers = schedule.best_first(links, ties)
   cycle.refuse_any(steps, chains, links, numbers)
   spec whole = numbers.map(number => steps[number])
   proof naming.has_every_step(whole, numbers, steps)
   proof naming.chains_are_kept(whole, numbers, steps, chains, links)
+
+  if last is some(name) { refuse_done_early(name, steps, finished) }
 
   var rests = List<List<Text>>()
   for at, chain in chains {
@@ -53,7 +59,38 @@ pub fn left_after(steps: [Step], chains: [List<Text>], done: [Text]) -> Left fai
   }
 
   proof rest_has_an_order(whole, rests, steps, chains, done)
-  Left { steps: steps.filter(step => not finished.has(step.name)), chains: rests }
+  var left = Left { steps: steps.filter(step => not finished.has(step.name)), chains: rests }
+  if last is some(name) {
+    refuse_follower(name, chains)
+    left.set_aside(name)
+  }
+
+  left
+}
+
+// The last step can only be done if all the others are.
+fn refuse_done_early(last: Str, steps: [Step], finished: Set<Text>) fails Problem {
+  if finished.has(last) and steps.first_where(step => not finished.has(step.name)) is some(step) {
+    fail :done_too_soon(last, step.name)
+  }
+}
+
+// No order could keep a chain that goes on after the last step.
+fn refuse_follower(last: Str, chains: [List<Text>]) fails Problem {
+  for chain in chains {
+    for at in 1..chain.size {
+      if chain[at - 1] == last { fail :cannot_be_last(last, chain[at]) }
+    }
+  }
+}
+
+// Takes this step out of the others, and off the end of its chains, unless it's done.
+fn Left.set_aside(edit self, name: Str) {
+  at = @steps.find_where(step => step.name == name) else return
+  @last = @steps.remove(at)
+  for edit chain in @chains {
+    if chain.last() == name { _ = chain.pop() }
+  }
 }
 
 // Returns the names as a set, if each is a step's.

@@ -24,3 +24,33 @@ test "a bad name is reported before a cycle, and a cycle before a step that's do
   expect left_after(steps, [["a", "b", "a"]], ["b", "x"]) fails :unknown_step("x")
   expect left_after(steps, [["a", "b", "a"]], ["b"]) fails :cycle(_)
 }
+
+test "the last step is taken out of the steps, and off the end of each chain" {
+  chains: List<List<Text>> = [["a", "b", "d", "c"], ["c"], ["b", "c"], ["b", "d"]]
+  expect left_after(named(["d", "c", "b", "a"]), chains, ["a"], "c") == Left {
+    steps: named(["d", "b"]),
+    chains: [["b", "d"], ["b"], ["b", "d"]],
+    last: named(["c"])[0],
+  }
+}
+
+test "a last step that's done waits for the first step in the list that isn't" {
+  steps = named(["a", "b", "c", "d"])
+  expect left_after(steps, [["c", "d"]], ["d", "a"], "d") fails :done_too_soon("d", "b")
+  expect left_after(steps, [], ["d", "c", "b", "a"], "d") == Left { steps: [], chains: [] }
+}
+
+test "a chain that goes on after the last step is refused, even among done steps" {
+  steps = named(["a", "b", "c"])
+  expect left_after(steps, [["a", "b"], ["b", "c"]], [], "b") fails :cannot_be_last("b", "c")
+  expect left_after(steps, [["a", "b", "c"]], ["a", "b", "c"], "a") fails :cannot_be_last("a", "b")
+}
+
+test "with a last step, a chain that goes on after it is the last fault to be reported" {
+  steps = named(["a", "b"])
+  expect left_after(steps + named(["a"]), [["a", "b"]], [], "a") fails :duplicate_name("a")
+  expect left_after(steps, [["a", "b", "a"]], [], "x") fails :unknown_step("x")
+  expect left_after(steps, [["a", "b", "a"]], ["a"], "a") fails :cycle(["a", "b"])
+  expect left_after(steps, [["a", "b"]], ["a"], "a") fails :done_too_soon("a", "b")
+  expect left_after(steps, [["a", "b"]], ["b"], "a") fails :done_too_soon("b", "a")
+}

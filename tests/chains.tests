@@ -46,5 +46,6 @@ test "problems are worded for people" {
   expect "{Problem.unknown_step("a")}" == `no step is named "a"`
   expect "{Problem.cycle(["a", "b"])}" == "the chains form a cycle: a -> b -> a"
   expect "{Problem.done_too_soon("b", "a")}" == `"b" is done, but waits for "a", which isn't`
+  expect "{Problem.cannot_be_last("a", "b")}" == `"a" is to run last, but a chain has "b" after it`
   expect "{Problem.too_large}" == "the reserve or a level is too large for an Int"
 }
