@@ -3,6 +3,7 @@
 
 pub module
 
+import ./src/ending
 import ./src/links {
   chains_join, chains_only_branch, has_name, is_cycle, is_repeated, is_unknown, keeps_chains,
   names_are_valid,
@@ -33,7 +34,8 @@ pub data Assessment {
 // Orders the steps so that they need a small reserve, and reports on that order. Each chain is the
 // names of some steps that have to run in that order, though other steps may run between them.
 // The plan says whether its reserve is known to be the smallest, and README.md says when it is.
-pub fn plan(steps: [Step], chains: [List<Text>] = []) -> Plan fails Problem {
+// `last` names a step that has to end the order.
+pub fn plan(steps: [Step], chains: [List<Text>] = [], last: Str? = none) -> Plan fails Problem {
   // Each step runs once, and each chain keeps its order.
   claim if succeeds {
     is_permutation(result.order, steps) and keeps_chains(result.order, chains)
@@ -138,6 +140,11 @@ pub fn plan(steps: [Step], chains: [List<Text>] = []) -> Plan fails Problem {
 
   claim never panics
   claim terminates
+
+  if last is not none {
+    left = progress.left_after(steps, chains, [], last)
+    return ending.plan(left.steps, left.chains, left.last else panic("no step is done"))
+  }
 
   choice = ordering.choose(steps, chains)
   Plan { ..report.measure(choice.order), is_known_smallest: choice.is_known_smallest }

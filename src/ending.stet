@@ -1,0 +1,22 @@
+// Ends an order with a step that has to run last. The other steps are ordered as if it weren't
+// there, since what they leave for it is the same in any order.
+
+import ./ordering
+import ./problem { Problem }
+import ./report { Plan }
+import ./stock { Step, demand_of }
+
+// Plans the other steps and their chains, and then runs the last.
+pub fn plan(others: [Step], chains: [List<Text>], last: Step) -> Plan fails Problem {
+  choice = ordering.choose(others, chains)
+  others_need = report.reserve_of(choice.order)
+  var whole = report.measure(choice.order + [last])
+  whole.is_known_smallest = whole.reserve == reserve_for(last, others)
+    or (choice.is_known_smallest and whole.reserve == others_need)
+  whole
+}
+
+// What there has to be at the start for the last step to run after all the others' changes.
+fn reserve_for(last: Step, others: [Step]) -> i128 {
+  demand_of(last) - others.sum(step => i128(step.change))
+}

@@ -1,0 +1,90 @@
+// A step that's named to run last.
+
+import headroom { Step, plan }
+import ./model { names, padded, step }
+
+fn upgrade() -> List<Step> {
+  [
+    step("download", 400, -400),
+    step("install", 500, -300),
+    step("index", 900, -50),
+    step("remove", 0, 1000),
+    step("logs", 100, 250),
+  ]
+}
+
+const in_turn: List<List<Text>> = [["download", "install", "remove"]]
+
+// There are 21 of these, which is one too many for `plan` to search.
+fn downloads() -> List<Step> {
+  padded(
+    [step("index", 900, -50), step("a", 10, -10), step("b", 10, -10), step("cleanup", 0, 1000)],
+    21,
+  )
+}
+
+const cleanup_waits: List<List<Text>> = [["a", "cleanup"], ["b", "cleanup"]]
+
+test "a helpful step runs last if it's named, though the reserve is then larger" {
+  found = plan(upgrade(), in_turn, "logs")
+  expect names(found.order) == ["download", "install", "remove", "index", "logs"]
+  expect found.reserve == 900 and found.tightest == 1 and found.is_known_smallest
+  expect found.levels == [500, 200, 1200, 1150, 1400]
+}
+
+test "the last step may end a chain" {
+  found = plan(upgrade(), in_turn, "remove")
+  expect names(found.order) == ["logs", "index", "download", "install", "remove"]
+  expect found.reserve == 700 and found.tightest == 3 and found.is_known_smallest
+}
+
+test "the last step may be the tightest" {
+  found = plan(upgrade() + [step("restart", 2000, 0)], in_turn, "restart")
+  expect names(found.order) == ["logs", "download", "install", "remove", "index", "restart"]
+  expect found.reserve == 1500 and found.tightest == 5 and found.is_known_smallest
+}
+
+test "the last step may be the only one, and have any name" {
+  found = plan([step("", 3, -5)], last: "")
+  expect found.reserve == 5 and found.levels == [0] and found.is_known_smallest
+}
+
+test "a last step that no step is named for, or that a chain goes on after, is refused" {
+  expect plan(upgrade(), in_turn, "reboot") fails :unknown_step("reboot")
+  expect plan([], last: "reboot") fails :unknown_step("reboot")
+  expect plan(upgrade(), in_turn, "install") fails :cannot_be_last("install", "remove")
+}
+
+test "20 steps before the last are searched" {
+  found = plan(downloads(), cleanup_waits, "idle 3")
+  expect found.reserve == 20 and found.is_known_smallest and found.order[20].name == "idle 3"
+}
+
+test "after 21 steps whose chains join, it's the smallest if the last step has nothing to spare" {
+  for (need, reserve, tightest, is_known) in [
+    (2000, 1070, "restart", true),
+    (1830, 900, "index", true),
+    (1829, 900, "index", false),
+    (945, 900, "index", false),
+  ] {
+    found = plan(downloads() + [step("restart", need, 0)], cleanup_waits, "restart")
+    expect found.reserve == reserve and found.is_known_smallest == is_known
+    expect found.tightest is some(at) and found.order[at].name == tightest
+  }
+}
+
+test "chains that only join at the last step don't hide that the reserve is the smallest" {
+  others = padded(upgrade(), 30)
+  chains = others.map(each => List<Text>.filled(1, each.name) + ["restart"])
+  steps = others + [step("restart", 0, 0)]
+  expect not plan(steps, chains).is_known_smallest
+  expect plan(steps, chains, "restart").is_known_smallest
+  expect plan(steps, chains, "restart") == plan(steps, last: "restart")
+}
+
+test "the whole order's amounts have to fit in an Int" {
+  most = Int.max_value()
+  expect plan([step("z", most, 0), step("a", 0, 0)], last: "z").reserve == most
+  expect plan([step("z", most, 0), step("a", 0, -1)], last: "z") fails :too_large
+  expect plan([step("z", 0, 1), step("a", 0, most)], last: "z") fails :too_large
+}
