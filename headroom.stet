@@ -152,12 +152,13 @@ pub fn plan(steps: [Step], chains: [List<Text>] = [], last: Str? = none) -> Plan
 
 // Tells whether the steps can run in the space that there is now, and if not, how much to free.
 // `done` names the steps that have already run, whose amounts `space` already shows. The plan and
-// the floor don't depend on `space`.
+// the floor don't depend on `space`. `last` names a step that has to end the order.
 pub fn assess(
   steps: [Step],
   chains: [List<Text>] = [],
   space: Space,
   done: [Text] = [],
+  last: Str? = none,
 ) -> Assessment fails Problem {
   spec to_run = steps_left(steps, done)
 
@@ -237,9 +238,13 @@ pub fn assess(
   claim never panics
   claim terminates
 
-  left = progress.left_after(steps, chains, done)
+  left = progress.left_after(steps, chains, done, last)
   proof progress.chains_are_kept_alike(left.chains, steps, chains, done)
-  found = Outlook.of(left.steps, left.chains)
+  found = match left.last {
+    some(step) => ending.outlook(left.steps, left.chains, step)
+    none => Outlook.of(left.steps, left.chains)
+  }
+
   proof plan_is_only_bettered(left.steps, left.chains)
   answer = Verdict.of(found.plan, found.floor, space)
   Assessment { plan: found.plan, floor: found.floor, verdict: answer }

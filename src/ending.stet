@@ -2,6 +2,7 @@
 // there, since what they leave for it is the same in any order.
 
 import ./ordering
+import ./outlook { Outlook }
 import ./problem { Problem }
 import ./report { Plan }
 import ./stock { Step, demand_of }
@@ -14,6 +15,15 @@ pub fn plan(others: [Step], chains: [List<Text>], last: Step) -> Plan fails Prob
   whole.is_known_smallest = whole.reserve == reserve_for(last, others)
     or (choice.is_known_smallest and whole.reserve == others_need)
   whole
+}
+
+// The outlook for the other steps and their chains, once the last has run after them.
+pub fn outlook(others: [Step], chains: [List<Text>], last: Step) -> Outlook fails Problem {
+  before = Outlook.of(others, chains)
+  var whole = report.measure(before.plan.order + [last])
+  least = Int(max(i128(before.floor), reserve_for(last, others)))
+  whole.is_known_smallest = whole.reserve == least
+  Outlook { plan: whole, floor: least }
 }
 
 // What there has to be at the start for the last step to run after all the others' changes.

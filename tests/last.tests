@@ -1,6 +1,6 @@
 // A step that's named to run last.
 
-import headroom { Step, plan }
+import headroom { Step, assess, plan }
 import ./model { names, padded, step }
 
 fn upgrade() -> List<Step> {
@@ -87,4 +87,58 @@ test "the whole order's amounts have to fit in an Int" {
   expect plan([step("z", most, 0), step("a", 0, 0)], last: "z").reserve == most
   expect plan([step("z", most, 0), step("a", 0, -1)], last: "z") fails :too_large
   expect plan([step("z", 0, 1), step("a", 0, most)], last: "z") fails :too_large
+}
+
+test "only orders that end with the last step count toward whether it fits" {
+  found = assess(upgrade(), in_turn, 899, last: "logs")
+  expect found.plan == plan(upgrade(), in_turn, "logs") and found.floor == 900
+  expect found.verdict == :cannot_fit(1)
+}
+
+test "the levels from the space include the last step's" {
+  found = assess(upgrade(), in_turn, 750, last: "remove")
+  expect found.plan == plan(upgrade(), in_turn, "remove") and found.floor == 700
+  expect found.verdict == :fits(50, [1000, 950, 550, 250, 1250])
+}
+
+test "the last step may set the floor" {
+  steps = upgrade() + [step("restart", 2000, 0)]
+  found = assess(steps, in_turn, 1499, last: "restart")
+  expect found.plan == plan(steps, in_turn, "restart") and found.floor == 1500
+  expect found.verdict == :cannot_fit(1)
+}
+
+test "the last step follows the steps that are left" {
+  found = assess(upgrade(), in_turn, 0, ["download"], "logs")
+  expect names(found.plan.order) == ["install", "remove", "index", "logs"]
+  expect found.plan.reserve == 500
+}
+
+test "the last step can only be done once all the others are" {
+  expect assess(upgrade(), in_turn, 0, ["logs"], "logs") fails :done_too_soon("logs", "download")
+  found = assess(upgrade(), in_turn, 0, names(upgrade()), "logs")
+  expect found.verdict == :fits(0, []) and found.plan.order.is_empty()
+}
+
+test "an unknown name has one message, wherever it was given" {
+  message = `no step is named "reboot"`
+  expect plan(upgrade(), in_turn, "reboot") fails problem and "{problem}" == message
+  expect assess(upgrade(), in_turn, 0, last: "reboot") fails problem and "{problem}" == message
+  expect plan(upgrade(), [["logs", "reboot"]]) fails problem and "{problem}" == message
+  expect assess(upgrade(), in_turn, 0, ["reboot"]) fails problem and "{problem}" == message
+}
+
+test "21 steps before the last are searched by `assess`, and the last raises their floor" {
+  steps = downloads() + [step("restart", 945, 0)]
+  found = assess(steps, cleanup_waits, 14, last: "restart")
+  expect found.plan.reserve == 20 and found.floor == 15 and not found.plan.is_known_smallest
+  expect found.verdict == :cannot_fit(6)
+  expect assess(steps, cleanup_waits, 15, last: "restart").verdict == :not_known(5)
+  expect assess(steps, cleanup_waits, 20, last: "restart").verdict is :fits(0, _)
+}
+
+test "the others keep the order that `assess` found, even if the last step needs more" {
+  found = assess(downloads() + [step("restart", 2000, 0)], cleanup_waits, 0, last: "restart")
+  expect found.plan.order[..21] == assess(downloads(), cleanup_waits, 0).plan.order
+  expect found.plan.reserve == 1070 and found.floor == 1070 and found.plan.is_known_smallest
 }
