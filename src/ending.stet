@@ -11,7 +11,7 @@ import ./stock { Step, demand_of }
 pub fn plan(others: [Step], chains: [List<Text>], last: Step) -> Plan fails Problem {
   choice = ordering.choose(others, chains)
   others_need = report.reserve_of(choice.order)
-  var whole = report.measure(choice.order + [last])
+  var whole = measure_whole(choice.order, others, chains, last)
   whole.is_known_smallest = whole.reserve == reserve_for(last, others)
     or (choice.is_known_smallest and whole.reserve == others_need)
   whole
@@ -20,10 +20,20 @@ pub fn plan(others: [Step], chains: [List<Text>], last: Step) -> Plan fails Prob
 // The outlook for the other steps and their chains, once the last has run after them.
 pub fn outlook(others: [Step], chains: [List<Text>], last: Step) -> Outlook fails Problem {
   before = Outlook.of(others, chains)
-  var whole = report.measure(before.plan.order + [last])
+  var whole = measure_whole(before.plan.order, others, chains, last)
   least = Int(max(i128(before.floor), reserve_for(last, others)))
   whole.is_known_smallest = whole.reserve == least
   Outlook { plan: whole, floor: least }
+}
+
+// Reports on this order of the others, followed by the last step. That step can raise the reserve
+// until a searched order has a level too large for an Int. Searching mustn't get a plan refused, so
+// the quick order is then tried in its place.
+fn measure_whole(order: [Step], others: [Step], chains: [List<Text>], last: Step) -> Plan
+    fails Problem {
+  report.measure(order + [last]) catch _ {
+    report.measure(ordering.quick(others, chains).order + [last])
+  }
 }
 
 // What there has to be at the start for the last step to run after all the others' changes.

@@ -142,3 +142,19 @@ test "the others keep the order that `assess` found, even if the last step needs
   expect found.plan.order[..21] == assess(downloads(), cleanup_waits, 0).plan.order
   expect found.plan.reserve == 1070 and found.floor == 1070 and found.plan.is_known_smallest
 }
+
+test "a search doesn't get a plan refused, if the last step makes one of its levels too large" {
+  most = Int.max_value()
+  steps = downloads()[..3] + [step("cleanup", 0, most - 850)]
+  others = padded(steps, each(4, 21))
+  expect assess(others, cleanup_waits, 0).plan.reserve == 20
+
+  // The restart needs a reserve of `least`. The order that needs 20 can start with at most 870.
+  for (least, reserve, top) in [(870, 870, most), (871, 900, most - 20), (900, 900, most - 20)] {
+    given = others + [step("restart", most - 920 + least, 0)]
+    found = assess(given, cleanup_waits, 0, last: "restart")
+    expect found.plan.reserve == reserve and found.plan.levels.max() == top
+    expect found.floor == least and found.plan.is_known_smallest == (reserve == least)
+    if others.size == 4 { expect plan(given, cleanup_waits, "restart") == found.plan }
+  }
+}
