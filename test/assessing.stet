@@ -1,5 +1,5 @@
 // Times `assess` on 1,000 steps, on the most that it searches, and on far more. An argument gives
-// another number of steps.
+// another number of steps. Each input is also tried with a last step.
 
 import headroom { Step }
 import random
@@ -22,16 +22,20 @@ fn step_for(amounts: Amounts, at: Size, count: Size, edit rng: random.Rng) -> St
 }
 
 // Returns whether it was in time.
-fn is_in_time(title: Str, steps: [Step], chains: [List<Text>], done: [Text]) -> Bool {
+fn is_in_time(title: Str, steps: [Step], chains: [List<Text>], done: [Text], last: Str?) -> Bool {
   start = Clock.monotonic()
-  planned = headroom.plan(steps, chains)
+  planned = headroom.plan(steps, chains, last)
   time_to_plan = Clock.monotonic() - start
-  found = headroom.assess(steps, chains, 1 << 50, done)
+  found = headroom.assess(steps, chains, 1 << 50, done, last)
   taken = Clock.monotonic() - start - time_to_plan
 
   if found.plan.order.size != steps.size - done.size { panic("a step was lost or added") }
   if done.is_empty() and found.plan.reserve > planned.reserve { panic("the plan got worse") }
-  Console.print("{title}, {done.size} done: {taken.ms()} ms, and {time_to_plan.ms()} ms to plan")
+  if last is some(name) and found.plan.order.last()?.name != name { panic("the last step moved") }
+  ending = if last is none { "" } else { ", one last" }
+  Console.print(
+    "{title}, {done.size} done{ending}: {taken.ms()} ms, and {time_to_plan.ms()} ms to plan"
+  )
   if steps.size <= 1000 { taken < 2s } else { taken <= 2s + time_to_plan * 3 }
 }
 
@@ -50,8 +54,15 @@ fn main() -> u8 {
       for shape in Shape.all.filter(each => each != :ring) {
         chains = chains_for(shape, names, edit rng)
         order = headroom.plan(steps, chains).order.map(step => step.name)
-        for done in [order[..0], order[..count / 2]] {
-          if not is_in_time("{count} {amounts.name}, {shape.name}", steps, chains, done) {
+        cases: List<(Size, Text?)> = [(0, none), (count / 2, none), (0, order[count - 1])]
+        for (done, last) in cases {
+          if not is_in_time(
+            "{count} {amounts.name}, {shape.name}",
+            steps,
+            chains,
+            order[..done],
+            last,
+          ) {
             Log.line("that took too long")
             code = 1
           }

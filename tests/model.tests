@@ -127,3 +127,13 @@ pub fn is_done_too_soon(name: Str, waits_for: Str, chains: [List<Text>], done: [
 pub fn levels_from(space: Int, order: [Step]) -> List<Int> {
   List.filled_by(order.size, at => space + order[..at + 1].sum(each => each.change))
 }
+
+// The chains, and one more to the last step from each of the others.
+pub fn with_chains_to(last: Str, steps: [Step], chains: [List<Text>]) -> List<List<Text>> {
+  var all = copy chains
+  for other in steps {
+    if other.name != last { all.push([other.name, last]) }
+  }
+
+  all
+}
