@@ -3,17 +3,21 @@
 
 pub module
 
-import ./src/ending
+import ./src/ending { first_to_fit, needed_for }
 import ./src/links {
-  chains_join, chains_only_branch, has_name, is_cycle, is_repeated, is_unknown, keeps_chains,
-  names_are_valid,
+  any_links, chains_join, chains_only_branch, has_name, is_cycle, is_repeated, is_unknown,
+  keeps_chains, names_are_valid,
 }
 import ./src/ordering { best_orders_fit, needs_least }
 import ./src/outlook { Outlook, is_floor }
 import ./src/problem
-import ./src/progress { are_known, is_real_progress, is_too_soon, steps_left }
+import ./src/progress {
+  are_known, can_be_last, is_known, is_real_progress, is_too_soon, steps_left,
+}
 import ./src/report
-import ./src/stock { fits_in_ints, is_enough, keeps_ties, levels_fit, puts_helpful_first }
+import ./src/stock {
+  fits_in_ints, is_enough, keeps_ties, levels_fit, puts_helpful_first, runs_last,
+}
 import ./src/verdict
 
 pub type Need = stock.Need
@@ -36,20 +40,29 @@ pub data Assessment {
 // The plan says whether its reserve is known to be the smallest, and README.md says when it is.
 // `last` names a step that has to end the order.
 pub fn plan(steps: [Step], chains: [List<Text>] = [], last: Str? = none) -> Plan fails Problem {
+  spec others = if last is none { steps.size } else { steps.size - 1 }
+
   // Each step runs once, and each chain keeps its order.
   claim if succeeds {
     is_permutation(result.order, steps) and keeps_chains(result.order, chains)
   }
 
+  // If I name a last step, it ends the order, and no step runs after it.
+  claim if succeeds and last is some(name) {
+    result.order.last() is some(step) and step.name == name and runs_last(result.order, last)
+  }
+
   // The reserve is just enough for the order, and the levels and the tightest step are right.
   claim if succeeds { result.is_accurate() }
 
-  // With no chains, no other order needs a smaller reserve.
+  // With no chains, no other order needs a smaller reserve. Here and below, only orders that end
+  // with the last step count, if one is named.
   claim every other: List<Step> {
     every reserve: Int {
       if succeeds
           and chains.is_empty()
           and is_permutation(other, steps)
+          and runs_last(other, last)
           and is_enough(other, reserve) {
         result.reserve <= reserve
       }
@@ -63,22 +76,24 @@ pub fn plan(steps: [Step], chains: [List<Text>] = [], last: Str? = none) -> Plan
           and not chains_join(steps, chains)
           and is_permutation(other, steps)
           and keeps_chains(other, chains)
+          and runs_last(other, last)
           and is_enough(other, reserve) {
         result.reserve <= reserve
       }
     }
   }
 
-  // With at most 20 steps, that's so even if they join, unless a best order is too large for Ints.
-  claim if steps.size <= 20 and best_orders_fit(steps, chains) {
-    if succeeds { needs_least(result.order, steps, chains) } else { never fails :too_large }
+  // With at most 20 steps besides the last, that's so even if they join, unless a best order is too
+  // large for Ints.
+  claim if others <= 20 and best_orders_fit(steps, chains, last) {
+    if succeeds { needs_least(result.order, steps, chains, last) } else { never fails :too_large }
   }
 
   // A plan that says its reserve is the smallest is right.
-  claim if succeeds and result.is_known_smallest { needs_least(result.order, steps, chains) }
+  claim if succeeds and result.is_known_smallest { needs_least(result.order, steps, chains, last) }
 
   // It says so whenever that's true of at most 20 steps, and at any size if the chains only branch.
-  claim if succeeds and steps.size <= 20 and needs_least(result.order, steps, chains) {
+  claim if succeeds and others <= 20 and needs_least(result.order, steps, chains, last) {
     result.is_known_smallest
   }
 
@@ -86,11 +101,11 @@ pub fn plan(steps: [Step], chains: [List<Text>] = [], last: Str? = none) -> Plan
 
   // Searching does no harm. It gets no input refused, and the order that's found without it only
   // gives way to one of at most 20 steps that needs less, and the least of all.
-  claim if ordering.quick(steps, chains) returns quick {
+  claim if last is none and ordering.quick(steps, chains) returns quick {
     if fits_in_ints(quick.order) { succeeds }
   }
 
-  claim if ordering.quick(steps, chains) returns quick {
+  claim if last is none and ordering.quick(steps, chains) returns quick {
     if succeeds and result.order != quick.order {
       steps.size <= 20 and result.is_known_smallest and not is_enough(quick.order, result.reserve)
     }
@@ -100,6 +115,7 @@ pub fn plan(steps: [Step], chains: [List<Text>] = [], last: Str? = none) -> Plan
   claim every reserve: Int {
     if succeeds
         and keeps_chains(steps, chains)
+        and runs_last(steps, last)
         and fits_in_ints(steps)
         and is_enough(steps, reserve) {
       result.reserve <= reserve
@@ -107,13 +123,16 @@ pub fn plan(steps: [Step], chains: [List<Text>] = [], last: Str? = none) -> Plan
   }
 
   // With no chains, helpful steps go first, and equally good steps stay in the order given.
-  claim if succeeds and chains.is_empty() { puts_helpful_first(result.order) }
-  claim if succeeds and chains.is_empty() { keeps_ties(result.order, steps) }
+  claim if succeeds and chains.is_empty() and last is none { puts_helpful_first(result.order) }
+  claim if succeeds and chains.is_empty() and last is none { keeps_ties(result.order, steps) }
 
   // Names are refused exactly when one is repeated or unknown, and the problem has that name.
-  claim (fails :duplicate_name(_) or fails :unknown_step(_)) == not names_are_valid(steps, chains)
+  claim (fails :duplicate_name(_) or fails :unknown_step(_))
+    == not (names_are_valid(steps, chains) and is_known(last, steps))
   claim if fails :duplicate_name(name) { is_repeated(steps, name) }
-  claim if fails :unknown_step(name) { is_unknown(steps, chains, name) }
+  claim if fails :unknown_step(name) {
+    is_unknown(steps, chains, name) or (name == last and not has_name(steps, name))
+  }
 
   // A cycle is only reported if no order keeps the chains, and its names do form one.
   claim if fails :cycle(names) { is_cycle(names, chains) }
@@ -121,8 +140,11 @@ pub fn plan(steps: [Step], chains: [List<Text>] = [], last: Str? = none) -> Plan
     if fails :cycle(_) and is_permutation(other, steps) { not keeps_chains(other, chains) }
   }
 
+  // A step is only refused as the last if a chain has another just after it.
+  claim if fails :cannot_be_last(name, next) { name == last and any_links(chains, name, next) }
+
   // Amounts are refused exactly when the reserve or a level of the chosen order doesn't fit.
-  claim if ordering.choose(steps, chains) returns choice {
+  claim if last is none and ordering.choose(steps, chains) returns choice {
     if fits_in_ints(choice.order) {
       succeeds and result.order == choice.order
     } else {
@@ -130,10 +152,49 @@ pub fn plan(steps: [Step], chains: [List<Text>] = [], last: Str? = none) -> Plan
     }
   }
 
-  claim if fails :too_large { ordering.choose(steps, chains) succeeds }
-  claim if succeeds {
+  claim if fails :too_large and last is none { ordering.choose(steps, chains) succeeds }
+  claim if succeeds and last is none {
     ordering.choose(steps, chains) returns choice
       and result.is_known_smallest == choice.is_known_smallest
+  }
+
+  // With a last step, the others have the order that's chosen for them alone. Only if the whole is
+  // then too large for Ints do they have their quick order, and only if that is too is it refused.
+  claim if last is not none and progress.left_after(steps, chains, [], last) returns left {
+    left.last is some(step)
+      and if ordering.choose(left.steps, left.chains) returns choice
+          and ordering.quick(left.steps, left.chains) returns quick {
+            if fits_in_ints(first_to_fit(choice.order, quick.order, step)) {
+              succeeds and result.order == first_to_fit(choice.order, quick.order, step)
+            } else {
+              fails :too_large
+            }
+          }
+  }
+
+  // So searching still does no harm. It gets no input refused, and makes no plan need more.
+  claim if last is not none and progress.left_after(steps, chains, [], last) returns left {
+    if left.last is some(step) and ordering.quick(left.steps, left.chains) returns quick {
+      (if fits_in_ints(quick.order + [step]) { succeeds }) and every reserve: Int {
+        if succeeds and is_enough(quick.order + [step], reserve) { result.reserve <= reserve }
+      }
+    }
+  }
+
+  claim if fails :too_large and last is not none {
+    progress.left_after(steps, chains, [], last) succeeds
+  }
+
+  // It then says that it's the smallest if the last step has nothing to spare, or if the others'
+  // plan would say so, and no more is needed than for that.
+  claim if last is not none and progress.left_after(steps, chains, [], last) returns left {
+    if succeeds
+        and left.last is some(step)
+        and ordering.choose(left.steps, left.chains) returns choice {
+      result.is_known_smallest
+        == (result.reserve == needed_for(step, left.steps)
+          or (choice.is_known_smallest and result.reserve == report.reserve_of(choice.order)))
+    }
   }
 
   claim never fails :done_too_soon(_, _)
@@ -143,7 +204,10 @@ pub fn plan(steps: [Step], chains: [List<Text>] = [], last: Str? = none) -> Plan
 
   if last is not none {
     left = progress.left_after(steps, chains, [], last)
-    return ending.plan(left.steps, left.chains, left.last else panic("no step is done"))
+    step = left.last else panic("no step is done")
+    prove steps_left(steps, []) == steps
+    proof ending.carries_over(steps, chains, left.steps, left.chains, step)
+    return ending.plan(left.steps, left.chains, step)
   }
 
   choice = ordering.choose(steps, chains)
@@ -169,22 +233,29 @@ pub fn assess(
       and result.plan.is_accurate()
   }
 
+  // If I name a last step, it ends the order unless no step is left, and no step runs after it.
+  claim if succeeds and last is some(name) {
+    runs_last(result.plan.order, last)
+      and if result.plan.order.last() is some(step) { step.name == name }
+  }
+
   // If I'm told that it fits, I never run short.
   claim if succeeds and result.verdict is :fits(_, _) { is_enough(result.plan.order, space) }
 
-  // If I'm told that it can't fit, no order that keeps my chains runs in my space.
+  // If I'm told that it can't fit, no order that keeps my chains and my last step runs in my space.
   claim every other: List<Step> {
     if succeeds
         and result.verdict is :cannot_fit(_)
         and is_permutation(other, to_run)
-        and keeps_chains(other, chains) {
+        and keeps_chains(other, chains)
+        and runs_last(other, last) {
       not is_enough(other, space)
     }
   }
 
   // No order runs below the floor. The plan says that it's the smallest exactly if it reaches that.
   claim if succeeds {
-    is_floor(result.floor, to_run, chains)
+    is_floor(result.floor, to_run, chains, last)
       and result.floor <= result.plan.reserve
       and result.plan.is_known_smallest == (result.plan.reserve == result.floor)
   }
@@ -193,7 +264,7 @@ pub fn assess(
   claim if succeeds { result.verdict.is_right(result.plan, result.floor, space) }
 
   // The order is `plan`'s for what's left unless it needs less, and what `plan` knows isn't lost.
-  claim if progress.left_after(steps, chains, done) returns left {
+  claim if progress.left_after(steps, chains, done, last) returns left and left.last is none {
     if plan(left.steps, left.chains) returns planned {
       if succeeds {
         (result.plan.order == planned.order or result.plan.reserve < planned.reserve)
@@ -204,10 +275,28 @@ pub fn assess(
     }
   }
 
+  // With a last step, the others have the order and the floor that they'd have alone, except that
+  // the last may raise the floor, and that they have their quick order if the whole is too large.
+  claim if progress.left_after(steps, chains, done, last) returns left and left.last is some(step) {
+    if succeeds
+        and Outlook.of(left.steps, left.chains) returns before
+        and ordering.quick(left.steps, left.chains) returns quick {
+      result.plan.order == first_to_fit(before.plan.order, quick.order, step)
+        and result.floor == max(before.floor, needed_for(step, left.steps))
+    }
+  }
+
+  // It still needs no more than `plan` would for what's left.
+  claim if progress.left_after(steps, chains, done, last) returns left and left.last is some(step) {
+    if succeeds and ending.plan(left.steps, left.chains, step) returns planned {
+      result.plan.reserve <= planned.reserve
+    }
+  }
+
   // The plan and the floor come from a call that isn't given the space, and the space only gets an
   // input refused if it's enough and leaves a level too large for an Int.
-  claim if progress.left_after(steps, chains, done) returns left {
-    if Outlook.of(left.steps, left.chains) returns found {
+  claim if progress.left_after(steps, chains, done, last) returns left {
+    if outlook_for(left) returns found {
       if space >= found.plan.reserve and not levels_fit(found.plan.order, space) {
         fails :too_large
       } else {
@@ -218,36 +307,59 @@ pub fn assess(
 
   // Otherwise amounts are only refused if `plan` refuses what's left.
   claim if fails :too_large {
-    progress.left_after(steps, chains, done) returns left
-      and (Outlook.of(left.steps, left.chains) succeeds
-        or plan(left.steps, left.chains) fails :too_large)
+    progress.left_after(steps, chains, done, last) returns left
+      and (outlook_for(left) succeeds or match left.last {
+        some(step) => ending.plan(left.steps, left.chains, step) fails :too_large
+        none => plan(left.steps, left.chains) fails :too_large
+      })
   }
 
   // Bad names, cycles and steps done too soon are all refused, and each such problem is real.
   claim if succeeds { is_real_progress(steps, chains, done) }
+  claim if succeeds and last is some(name) { can_be_last(name, steps, chains, done) }
   claim (fails :duplicate_name(_) or fails :unknown_step(_))
-    == not (names_are_valid(steps, chains) and are_known(done, steps))
+    == not (names_are_valid(steps, chains) and are_known(done, steps) and is_known(last, steps))
   claim if fails :duplicate_name(name) { is_repeated(steps, name) }
   claim if fails :unknown_step(name) {
-    is_unknown(steps, chains, name) or (done.has(name) and not has_name(steps, name))
+    is_unknown(steps, chains, name)
+      or ((done.has(name) or name == last) and not has_name(steps, name))
   }
 
   claim if fails :cycle(names) { is_cycle(names, chains) }
-  claim if fails :done_too_soon(name, waits_for) { is_too_soon(name, waits_for, chains, done) }
+  claim if fails :done_too_soon(name, waits_for) {
+    if last is some(given) and done.has(given) and to_run.first() is some(first) {
+      name == given and waits_for == first.name
+    } else {
+      is_too_soon(name, waits_for, chains, done)
+    }
+  }
+
+  claim if fails :cannot_be_last(name, next) { name == last and any_links(chains, name, next) }
 
   claim never panics
   claim terminates
 
   left = progress.left_after(steps, chains, done, last)
-  proof progress.chains_are_kept_alike(left.chains, steps, chains, done)
-  found = match left.last {
+  proof if left.last is some(step) {
+    ending.carries_over(to_run, chains, left.steps, left.chains, step)
+  } else {
+    progress.chains_are_kept_alike(left.chains, steps, chains, done)
+    plan_is_only_bettered(left.steps, left.chains)
+  }
+
+  found = outlook_for(left)
+  answer = Verdict.of(found.plan, found.floor, space)
+  Assessment { plan: found.plan, floor: found.floor, verdict: answer }
+}
+
+fn outlook_for(left: progress.Left) -> Outlook fails Problem {
+  proved require names_are_valid(left.steps, left.chains),
+    progress.has_an_order(left.steps, left.chains)
+
+  match left.last {
     some(step) => ending.outlook(left.steps, left.chains, step)
     none => Outlook.of(left.steps, left.chains)
   }
-
-  proof plan_is_only_bettered(left.steps, left.chains)
-  answer = Verdict.of(found.plan, found.floor, space)
-  Assessment { plan: found.plan, floor: found.floor, verdict: answer }
 }
 
 // If I free what I'm told to, it fits. The levels are then the plan's own, so none is too large.
@@ -256,12 +368,20 @@ pub proof fn freeing_is_enough(
   chains: [List<Text>],
   space: Space,
   done: [Text],
+  last: Str?,
   more: Space,
 ) {
-  claim if assess(steps, chains, space, done) returns first {
+  claim if assess(steps, chains, space, done, last) returns first {
     if first.verdict is :cannot_fit(to_free) | :not_known(to_free) and more == space + to_free {
-      assess(steps, chains, more, done) returns second and second.verdict is :fits(0, _)
+      assess(steps, chains, more, done, last) returns second and second.verdict is :fits(0, _)
     }
+  }
+
+  if assess(steps, chains, space, done, last) returns first {
+    prove levels_fit(first.plan.order, first.plan.reserve)
+    prove progress.left_after(steps, chains, done, last) returns left
+      and outlook_for(left) returns found
+      and found.plan == first.plan
   }
 }
 

@@ -1,17 +1,119 @@
 // Ends an order with a step that has to run last. The other steps are ordered as if it weren't
 // there, since what they leave for it is the same in any order.
 
-import ./ordering
-import ./outlook { Outlook }
+part proofs/ending
+
+import ./links {
+  can_run_before, chains_join, chains_only_branch, keeps_chains, names_are_valid, share_a_follower,
+}
+import ./ordering { best_orders_fit, needs_least }
+import ./outlook { Outlook, is_floor }
 import ./problem { Problem }
+import ./progress { has_an_order, is_split }
 import ./report { Plan }
-import ./stock { Step, demand_of }
+import ./stock {
+  Step, demand_of, fits_in_ints, is_enough, level_after, levels_fit, runs_before, runs_last,
+}
 
 // Plans the other steps and their chains, and then runs the last.
 pub fn plan(others: [Step], chains: [List<Text>], last: Step) -> Plan fails Problem {
+  proved require names_are_valid(others, chains), has_an_order(others, chains)
+  claim if succeeds {
+    result.is_accurate() and is_ending(result.order, others, chains, last)
+  }
+
+  claim if succeeds { needed_for(last, others) <= result.reserve }
+  claim if succeeds and (result.is_known_smallest or not chains_join(others, chains)) {
+    ends_best(result.order[..others.size], others, chains, last)
+  }
+
+  claim if succeeds and chains_only_branch(others, chains) { result.is_known_smallest }
+  claim if succeeds
+      and others.size <= 20
+      and ends_best(result.order[..others.size], others, chains, last) {
+    result.is_known_smallest
+  }
+
+  claim if others.size <= 20 and best_endings_fit(others, chains, last) {
+    succeeds and result.is_known_smallest
+  }
+
+  claim every reserve: Int {
+    if succeeds
+        and keeps_chains(others, chains)
+        and fits_in_ints(others + [last])
+        and is_enough(others + [last], reserve) {
+      result.reserve <= reserve
+    }
+  }
+
+  claim if fails { fails :too_large }
+  claim if ordering.choose(others, chains) returns choice
+      and ordering.quick(others, chains) returns quick {
+    if fits_in_ints(first_to_fit(choice.order, quick.order, last)) {
+      succeeds and result.order == first_to_fit(choice.order, quick.order, last)
+    } else {
+      fails
+    }
+  }
+
+  claim every reserve: Int {
+    if ordering.quick(others, chains) returns quick
+        and succeeds
+        and is_enough(quick.order + [last], reserve) {
+      result.reserve <= reserve
+    }
+  }
+
+  claim if ordering.choose(others, chains) returns choice {
+    if succeeds {
+      result.is_known_smallest
+        == (result.reserve == needed_for(last, others)
+          or (choice.is_known_smallest and result.reserve == report.reserve_of(choice.order)))
+    }
+  }
+
+  claim never panics
+  claim terminates
+
   choice = ordering.choose(others, chains)
+  proof last_adds_its_need(others, last)
   others_need = report.reserve_of(choice.order)
   var whole = measure_whole(choice.order, others, chains, last)
+  spec front = whole.order[..others.size]
+  prove whole.order == front + [last]
+  proof adds_its_need(front, others, last)
+  prove whole.reserve == needed_for(last, others) or not is_enough(front, whole.reserve - 1)
+  prove is_enough(front, needed_for(last, others)) == (whole.reserve == needed_for(last, others))
+  prove ordering.quick(others, chains) returns _
+  proof if ordering.quick(others, chains) returns quick {
+    prove front == choice.order or front == quick.order
+    prove is_permutation(quick.order, others)
+    prove choice.order == quick.order
+      or (choice.is_known_smallest and not is_enough(quick.order, others_need))
+    prove if not chains_join(others, chains) { choice.order == quick.order }
+    adds_its_need(quick.order, others, last)
+    prove every reserve: Int {
+      if is_enough(quick.order, reserve) { is_enough(front, reserve) }
+    }
+  }
+
+  prove front == choice.order or (choice.is_known_smallest and not is_enough(front, others_need))
+  prove is_enough(choice.order, whole.reserve) and others_need <= whole.reserve
+  prove front == choice.order or not needs_least(front, others, chains, none)
+  prove if not chains_join(others, chains) { needs_least(front, others, chains, none) }
+  proof if chains_only_branch(others, chains) { links.branches_never_join(others, chains) }
+  prove if whole.reserve != needed_for(last, others) and choice.is_known_smallest {
+    (whole.reserve == others_need) == needs_least(front, others, chains, none)
+  }
+
+  prove every reserve: Int {
+    if keeps_chains(others, chains) and fits_in_ints(others) and is_enough(others, reserve) {
+      is_enough(front, reserve)
+    }
+  }
+
+  proof adds_its_need(others, others, last)
   whole.is_known_smallest = whole.reserve == reserve_for(last, others)
     or (choice.is_known_smallest and whole.reserve == others_need)
   whole
@@ -19,8 +121,60 @@ pub fn plan(others: [Step], chains: [List<Text>], last: Step) -> Plan fails Prob
 
 // The outlook for the other steps and their chains, once the last has run after them.
 pub fn outlook(others: [Step], chains: [List<Text>], last: Step) -> Outlook fails Problem {
+  proved require names_are_valid(others, chains), has_an_order(others, chains)
+  claim if succeeds {
+    result.plan.is_accurate() and is_ending(result.plan.order, others, chains, last)
+  }
+
+  claim if succeeds {
+    Outlook.of(others, chains) returns before
+      and result.floor == max(before.floor, needed_for(last, others))
+      and result.floor <= result.plan.reserve
+      and result.plan.is_known_smallest == (result.plan.reserve == result.floor)
+  }
+
+  claim if fails { fails :too_large }
+  claim if Outlook.of(others, chains) returns before
+      and ordering.quick(others, chains) returns quick {
+    if fits_in_ints(first_to_fit(before.plan.order, quick.order, last)) {
+      succeeds and result.plan.order == first_to_fit(before.plan.order, quick.order, last)
+    } else {
+      fails
+    }
+  }
+
+  claim if succeeds {
+    Outlook.of(others, chains) returns before and is_floor(before.floor, others, chains, none)
+  }
+
+  claim if fails { plan(others, chains, last) fails :too_large }
+  claim if plan(others, chains, last) returns planned {
+    succeeds and result.plan.reserve <= planned.reserve
+  }
+
+  claim never panics
+  claim terminates
+
+  proof last_adds_its_need(others, last)
   before = Outlook.of(others, chains)
   var whole = measure_whole(before.plan.order, others, chains, last)
+  proof if plan(others, chains, last) returns planned
+      and ordering.choose(others, chains) returns choice
+      and ordering.quick(others, chains) returns quick {
+    adds_its_need(before.plan.order, others, last)
+    adds_its_need(quick.order, others, last)
+    if before.plan.order == choice.order {
+      prove planned.order == whole.order
+    } else {
+      prove choice.order == quick.order
+      prove planned.order == quick.order + [last]
+      prove is_enough(quick.order, planned.reserve)
+      prove is_enough(before.plan.order, planned.reserve)
+    }
+
+    prove is_enough(whole.order, planned.reserve)
+  }
+
   least = Int(max(i128(before.floor), reserve_for(last, others)))
   whole.is_known_smallest = whole.reserve == least
   Outlook { plan: whole, floor: least }
@@ -31,6 +185,31 @@ pub fn outlook(others: [Step], chains: [List<Text>], last: Step) -> Outlook fail
 // the quick order is then tried in its place.
 fn measure_whole(order: [Step], others: [Step], chains: [List<Text>], last: Step) -> Plan
     fails Problem {
+  proved require names_are_valid(others, chains),
+    is_permutation(order, others),
+    keeps_chains(order, chains)
+  claim if succeeds {
+    result.is_accurate() and is_ending(result.order, others, chains, last)
+  }
+
+  claim if succeeds {
+    result.reserve >= needed_for(last, others)
+      and is_enough(result.order[..others.size], result.reserve)
+  }
+
+  claim if fails { fails :too_large }
+  claim if fits_in_ints(order + [last]) {
+    succeeds and result.order == order + [last]
+  } else {
+    ordering.quick(others, chains) returns quick
+      and if fits_in_ints(quick.order + [last]) {
+        succeeds and result.order == quick.order + [last]
+      } else {
+        fails
+      }
+  }
+
+  proof last_adds_its_need(others, last)
   report.measure(order + [last]) catch _ {
     report.measure(ordering.quick(others, chains).order + [last])
   }
@@ -38,5 +217,42 @@ fn measure_whole(order: [Step], others: [Step], chains: [List<Text>], last: Step
 
 // What there has to be at the start for the last step to run after all the others' changes.
 fn reserve_for(last: Step, others: [Step]) -> i128 {
+  claim result == needed_for(last, others)
+
   demand_of(last) - others.sum(step => i128(step.change))
+}
+
+// The least start from which this step neither runs short nor leaves less than nothing, if it runs
+// after the others.
+pub spec fn needed_for(last: Step, others: [Step]) -> Int {
+  max(last.need, -last.change) - level_after(others, 0)
+}
+
+// The searched order and then the last step, unless that's too large for Ints.
+pub spec fn first_to_fit(searched: [Step], quick: [Step], last: Step) -> [Step] {
+  if fits_in_ints(searched + [last]) { searched + [last] } else { quick + [last] }
+}
+
+// Whether this is an order of the others that keeps their chains, followed by the last step.
+pub spec fn is_ending(order: [Step], others: [Step], chains: [List<Text>], last: Step) -> Bool {
+  order.size == others.size + 1
+    and order[others.size] == last
+    and is_permutation(order[..others.size], others)
+    and keeps_chains(order[..others.size], chains)
+}
+
+// Whether no order of the others needs less than this one, with the last step after each.
+pub spec fn ends_best(front: [Step], others: [Step], chains: [List<Text>], last: Step) -> Bool {
+  needs_least(front, others, chains, none) or is_enough(front, needed_for(last, others))
+}
+
+// Whether the others' best orders all have amounts that fit in Ints, with the last step after them.
+pub spec fn best_endings_fit(others: [Step], chains: [List<Text>], last: Step) -> Bool {
+  every front: List<Step> {
+    if is_permutation(front, others)
+        and keeps_chains(front, chains)
+        and needs_least(front, others, chains, none) {
+      fits_in_ints(front + [last]) and fits_in_ints(front)
+    }
+  }
 }

@@ -15,7 +15,9 @@ import ./problem { Problem }
 import ./report
 import ./schedule { is_best_first, is_complete }
 import ./search { is_lower_bound, runs_from }
-import ./stock { Step, fits_in_ints, is_enough, is_numbered, keeps_ties, puts_helpful_first }
+import ./stock {
+  Step, fits_in_ints, is_enough, is_numbered, keeps_ties, puts_helpful_first, runs_last,
+}
 
 // `numbers` and `links` are the quick order's, for a caller that goes on to look further.
 pub data Choice { order: List<Step>, is_known_smallest: Bool, numbers: List<Size>, links: Links }
@@ -33,13 +35,14 @@ pub fn choose(steps: [Step], chains: [List<Text>]) -> Choice fails Problem {
     result.links.matches(steps, chains) and is_complete(result.numbers, result.links)
   }
 
-  claim if succeeds and result.is_known_smallest { needs_least(result.order, steps, chains) }
+  claim if succeeds and result.is_known_smallest { needs_least(result.order, steps, chains, none) }
   claim if succeeds and chains_only_branch(steps, chains) { result.is_known_smallest }
   claim if succeeds and steps.size <= 20 and not result.is_known_smallest {
-    not best_orders_fit(steps, chains)
-      and not (fits_in_ints(result.order) and needs_least(result.order, steps, chains))
+    not best_orders_fit(steps, chains, none)
+      and not (fits_in_ints(result.order) and needs_least(result.order, steps, chains, none))
   }
 
+  claim if succeeds { quick(steps, chains) returns _ }
   claim if quick(steps, chains) returns first {
     succeeds
       and (result.order == first.order
@@ -72,7 +75,7 @@ pub fn choose(steps: [Step], chains: [List<Text>]) -> Choice fails Problem {
   proof naming.complete_order_is_valid(best, found, steps, chains, links)
   prove every least: i128 {
     if runs_from(least, found, steps) and is_lower_bound(least, steps, links) {
-      needs_least(best, steps, chains)
+      needs_least(best, steps, chains, none)
     }
   } by {
     no_order_beats_the_search(best, found, least, steps, chains, links)
@@ -98,7 +101,10 @@ pub fn quick(steps: [Step], chains: [List<Text>]) -> Quick fails Problem {
     result.links.matches(steps, chains) and is_complete(result.numbers, result.links)
   }
 
-  claim if succeeds and not chains_join(steps, chains) { needs_least(result.order, steps, chains) }
+  claim if succeeds and not chains_join(steps, chains) {
+    needs_least(result.order, steps, chains, none)
+  }
+
   claim every reserve: Int {
     if succeeds
         and keeps_chains(steps, chains)
@@ -149,12 +155,14 @@ pub fn quick(steps: [Step], chains: [List<Text>]) -> Quick fails Problem {
   Quick { order, numbers, links }
 }
 
-// Whether a reserve that's enough for any order that keeps the chains is enough for this one.
-pub spec fn needs_least(order: [Step], steps: [Step], chains: [List<Text>]) -> Bool {
+// Whether a reserve that's enough for any order that keeps the chains is enough for this one. Here
+// and below, only orders that end with the last step count, if one is named.
+pub spec fn needs_least(order: [Step], steps: [Step], chains: [List<Text>], last: Str?) -> Bool {
   every other: List<Step> {
     every reserve: Int {
       if is_permutation(other, steps)
           and keeps_chains(other, chains)
+          and runs_last(other, last)
           and is_enough(other, reserve) {
         is_enough(order, reserve)
       }
@@ -163,11 +171,12 @@ pub spec fn needs_least(order: [Step], steps: [Step], chains: [List<Text>]) -> B
 }
 
 // Whether the orders that keep the chains with the least reserve all have amounts that fit in Ints.
-pub spec fn best_orders_fit(steps: [Step], chains: [List<Text>]) -> Bool {
+pub spec fn best_orders_fit(steps: [Step], chains: [List<Text>], last: Str?) -> Bool {
   every order: List<Step> {
     if is_permutation(order, steps)
         and keeps_chains(order, chains)
-        and needs_least(order, steps, chains) {
+        and runs_last(order, last)
+        and needs_least(order, steps, chains, last) {
       fits_in_ints(order)
     }
   }

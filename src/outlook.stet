@@ -8,7 +8,7 @@ import ./ordering
 import ./problem { Problem }
 import ./report { Plan }
 import ./search { is_lower_bound }
-import ./stock { Step, fits_in_ints, is_enough }
+import ./stock { Step, fits_in_ints, is_enough, runs_last }
 
 // The least reserve of any order that keeps the chains is from `floor` to the plan's.
 pub data Outlook { plan: Plan, floor: Int }
@@ -19,7 +19,7 @@ pub fn Outlook.of(steps: [Step], chains: [List<Text>]) -> Outlook fails Problem 
   }
 
   claim if succeeds {
-    result.plan.is_accurate() and is_floor(result.floor, steps, chains)
+    result.plan.is_accurate() and is_floor(result.floor, steps, chains, none)
   }
 
   claim if succeeds {
@@ -66,12 +66,13 @@ pub fn Outlook.of(steps: [Step], chains: [List<Text>]) -> Outlook fails Problem 
   Outlook { plan, floor: least }
 }
 
-// Whether no order that keeps the chains can run with less than this amount.
-pub spec fn is_floor(amount: Int, steps: [Step], chains: [List<Text>]) -> Bool {
+// Whether no order that keeps the chains, and ends with any last step, can run with less than this.
+pub spec fn is_floor(amount: Int, steps: [Step], chains: [List<Text>], last: Str?) -> Bool {
   every other: List<Step> {
     every reserve: Int {
       if is_permutation(other, steps)
           and keeps_chains(other, chains)
+          and runs_last(other, last)
           and is_enough(other, reserve) {
         amount <= reserve
       }

@@ -68,6 +68,11 @@ pub spec fn runs_before(order: [Step], earlier: Text, later: Text) -> Bool {
   }
 }
 
+// Whether no step comes after one with this name, if there's a name.
+pub spec fn runs_last(order: [Step], last: Str?) -> Bool {
+  every at in 0..order.size - 1 { order[at].name != last }
+}
+
 // Whether `order` is the steps that have these numbers.
 pub spec fn is_numbered(order: [Step], numbers: [Size], steps: [Step]) -> Bool {
   order.size == numbers.size
