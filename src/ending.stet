@@ -11,9 +11,7 @@ import ./outlook { Outlook, is_floor }
 import ./problem { Problem }
 import ./progress { has_an_order, is_split }
 import ./report { Plan }
-import ./stock {
-  Step, demand_of, fits_in_ints, is_enough, level_after, levels_fit, runs_before, runs_last,
-}
+import ./stock { Step, demand_of, fits_in_ints, is_enough, level_after, runs_before, runs_last }
 
 // Plans the other steps and their chains, and then runs the last.
 pub fn plan(others: [Step], chains: [List<Text>], last: Step) -> Plan fails Problem {
@@ -80,6 +78,9 @@ pub fn plan(others: [Step], chains: [List<Text>], last: Step) -> Plan fails Prob
   proof last_adds_its_need(others, last)
   others_need = report.reserve_of(choice.order)
   var whole = measure_whole(choice.order, others, chains, last)
+
+  // The whole needs what the others' order does, or what the last step does. That order is the
+  // chosen one, or else a quick one that needs more.
   spec front = whole.order[..others.size]
   prove whole.order == front + [last]
   proof adds_its_need(front, others, last)
@@ -114,6 +115,7 @@ pub fn plan(others: [Step], chains: [List<Text>], last: Step) -> Plan fails Prob
   }
 
   proof adds_its_need(others, others, last)
+
   whole.is_known_smallest = whole.reserve == reserve_for(last, others)
     or (choice.is_known_smallest and whole.reserve == others_need)
   whole
@@ -163,16 +165,14 @@ pub fn outlook(others: [Step], chains: [List<Text>], last: Step) -> Outlook fail
       and ordering.quick(others, chains) returns quick {
     adds_its_need(before.plan.order, others, last)
     adds_its_need(quick.order, others, last)
-    if before.plan.order == choice.order {
-      prove planned.order == whole.order
-    } else {
+
+    // `assess` only searches further where `plan` had the quick order.
+    if before.plan.order != choice.order {
       prove choice.order == quick.order
       prove planned.order == quick.order + [last]
       prove is_enough(quick.order, planned.reserve)
       prove is_enough(before.plan.order, planned.reserve)
     }
-
-    prove is_enough(whole.order, planned.reserve)
   }
 
   least = Int(max(i128(before.floor), reserve_for(last, others)))
@@ -209,7 +209,6 @@ fn measure_whole(order: [Step], others: [Step], chains: [List<Text>], last: Step
       }
   }
 
-  proof last_adds_its_need(others, last)
   report.measure(order + [last]) catch _ {
     report.measure(ordering.quick(others, chains).order + [last])
   }

@@ -11,11 +11,9 @@ proof fn adds_its_need(front: [Step], others: [Step], last: Step) {
   }
 
   claim if fits_in_ints(front + [last]) { fits_in_ints(front) }
-
-  permutation_sum(front, others, step => step.change)
-  prove every at in 0..=front.size { (front + [last])[..at] == front[..at] }
 }
 
+// The same, for all of the others' orders at once.
 proof fn last_adds_its_need(others: [Step], last: Step) {
   claim every front: List<Step> {
     every reserve: Int {
@@ -24,8 +22,6 @@ proof fn last_adds_its_need(others: [Step], last: Step) {
           == (is_enough(front, reserve) and reserve >= needed_for(last, others))
       }
     }
-  } by {
-    adds_its_need(front, others, last)
   }
 
   claim every front: List<Step> {
@@ -71,8 +67,6 @@ proof fn floor_carries_over(
     }
   } by {
     is_split_alike(order, steps, chains, others, rests, last)
-    adds_its_need(order[..others.size], others, last)
-    prove order == order[..others.size] + [last]
   }
 }
 
@@ -98,9 +92,7 @@ proof fn least_carries_over(
     }
   } by {
     is_split_alike(order, steps, chains, others, rests, last)
-    adds_its_need(order[..others.size], others, last)
     adds_its_need(front, others, last)
-    prove order == order[..others.size] + [last]
   }
 }
 
@@ -131,8 +123,6 @@ proof fn least_carries_back(
     adds_its_need(front, others, last)
     spec start = max(reserve, needed_for(last, others))
     prove is_enough(order, start)
-    prove is_enough(order + [last], start)
-    prove is_enough(front + [last], start)
     prove start == reserve
   }
 }
@@ -168,7 +158,6 @@ proof fn no_join_is_added(
     }
   } by {
     is_split_alike(order + [last], steps, chains, others, rests, last)
-    prove runs_before(order + [last], a, b)
   }
 }
 
@@ -247,7 +236,6 @@ pub proof fn carries_over(
   } by {
     is_split_alike(steps, steps, chains, others, rests, last)
     prove steps == steps[..others.size] + [last]
-    filter_all(steps[..others.size], step => step.name != last.name)
   }
 
   no_join_is_added(steps, chains, others, rests, last)
