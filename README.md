@@ -29,7 +29,7 @@ the tightest is install
 demo/main.stet is a longer example. `stet build demo/main.stet -o tmp/demo` builds it.
 
 ## Using it
-`plan(steps, chains)` chooses an order, and `chains` may be left out. `measure(steps)` reports on an order of your own. `assess` tells whether the steps fit in the space that you have, and has [its own section](#does-it-fit).
+`plan(steps, chains)` chooses an order, and `chains` may be left out. `measure(steps)` reports on an order of your own. `assess` tells whether the steps fit in the space that you have, and has [its own section](#does-it-fit). Both `plan` and `assess` can be given [a step to run last](#a-step-that-runs-last).
 
 - **A step** has a `name` of its own. It holds `need` while it runs, and leaves the level `change` higher than it found it: positive if it frees stock, and negative if it leaves some used. If it leaves more used than its need, the larger amount counts. A need can't be negative, so check one from outside with `Need.of(number)`.
 - **A chain** is the names of steps that have to run in that order. Other steps may run between them, and chains may share steps.
@@ -51,9 +51,10 @@ Or they fail with a `Problem`, which for `measure` can only be the last of these
 | Problem | When |
 |-|-|
 | `:duplicate_name(name)` | Two steps have one name |
-| `:unknown_step(name)` | A chain has a name that no step has, or `assess` is told that one is done |
+| `:unknown_step(name)` | A chain has a name that no step has, or such a name is said to be done, or to run last |
 | `:cycle(names)` | The chains put each of these steps before the next, and the last before the first |
-| `:done_too_soon(step, waits_for)` | Only from `assess`: `step` is done, and `waits_for`, which a chain has just before it, isn't |
+| `:done_too_soon(step, waits_for)` | Only from `assess`: `step` is done, and `waits_for`, which a chain has just before it, isn't. Or `step` is the last step, and `waits_for` is the first in your list that isn't done |
+| `:cannot_be_last(step, followed_by)` | `step` is to run last, and a chain has `followed_by` just after it |
 | `:too_large` | The order's reserve or one of its levels doesn't fit in an Int. `plan` doesn't look for another order just because of that |
 
 ## Does it fit?
@@ -92,6 +93,19 @@ It needn't find the best order, though it has for every upgrade of packages that
 
 The search took at most 0.2 s. With a million steps, `assess` took up to 2.4 times as long as `plan`.
 
+## A step that runs last
+Name it as `last`, as in `plan(steps, chains, last: "restart")` or `assess(steps, space: 700, last: "restart")`. It needs no chains to keep it there, though it may end some.
+
+- That step ends the order. The others come before it, in the order that the same call would give them if it weren't there. So it doesn't count toward the 20 or the 10,000 steps that are searched, and chains that only join at it don't count as joining.
+- The reserve, the levels, the tightest step and the verdict are for the whole order.
+- The reserve may be larger for it. Wherever this page compares a plan with other orders, only those that end with this step count.
+- The floor is the other steps' floor, or what you'd have to start with for the last step to run after all their changes, whichever is more. The plan says that it's the smallest if the other steps' plan would, or if the last step has nothing to spare.
+- A chain can't go on after it, even among done steps, and it can only be done if all the others are. The plan then has no steps.
+
+There's one exception, so that searching never gets a plan refused. If a search chose the others' order, and the last step raises the reserve until a level is too large for an Int, they run in their [quick order](#how-plan-chooses) instead. That plan only says that it's the smallest if the last step has nothing to spare. If the quick order is too large as well, the amounts are refused.
+
+With a million steps, naming one made `plan` take up to 1.7 times as long, and `assess` up to 1.2 times.
+
 ## How `plan` chooses
 Helpful steps go first, from the smallest need. Those that drain the stock follow, from the one that gives back most of what it took (src/block.stet). A step that holds back a better one is fused with it, and they're ranked together (src/fuse.stet). Then the best step that no chain holds back always runs next (src/schedule.stet).
 
@@ -106,19 +120,19 @@ A search of 20 steps took 0.1 to 0.2 s, and its table takes 16 MB. Each step few
 A million steps took 0.6 s with no chains, 1.5 s in chains of ten, and 5 s with three million random links.
 
 ## What's proved
-These are claims on `plan` in headroom.stet, and hold for every input. The first four are proved of `measure` too.
+These are claims on `plan` in headroom.stet, and hold for every input. The first four are proved of `measure` too. Those marked † are for calls with no last step, and the third list says what's proved in their place.
 - Starting with the reported reserve, the level never drops below zero, during a step or after it. Any smaller reserve fails for that order.
 - The levels are right, and the tightest step is the first that would run short with one unit less.
-- Amounts are refused exactly when the order's reserve or one of its levels doesn't fit in an Int. For `plan`, that's the order that it chose.
+- Amounts are refused exactly when the order's reserve or one of its levels doesn't fit in an Int. For `plan`, that's the order that it chose. †
 - Every call comes to an end, and none panics.
 - Each step is in the order exactly once, and each chain keeps its order.
 - With no chains, or with chains of any length that don't join, no other order that keeps them needs a smaller reserve. Separate chains and branching ones never join.
 - With at most 20 steps and any chains, no other order that keeps them needs a smaller reserve, and the amounts aren't refused. The one exception is if an order with the smallest reserve has amounts that don't fit in an Int.
 - If `is_known_smallest` is true, no order that keeps the chains needs less. With at most 20 steps, it's true exactly when none does. At any size, it's true if no step has two different steps just before it. From `measure`, it's always false.
-- If the quick order fits in Ints, there's a plan. A plan has that order, unless there are at most 20 steps and it has one that needs less, and the least of all.
-- With any chains, if the order that you gave keeps them and fits in Ints, the reserve is no more than `measure` reports for that order.
-- With no chains, the helpful steps, whose change is zero or more, come before all that drain the stock.
-- With no chains, equally good steps stay in the order given. Two steps are equally good if neither drains the stock and they have the same need, or if both drain it and give back the same amount when they end.
+- If the quick order fits in Ints, there's a plan. A plan has that order, unless there are at most 20 steps and it has one that needs less, and the least of all. †
+- With any chains, if the order that you gave keeps them, ends with any last step and fits in Ints, the reserve is no more than `measure` reports for that order.
+- With no chains, the helpful steps, whose change is zero or more, come before all that drain the stock. †
+- With no chains, equally good steps stay in the order given. Two steps are equally good if neither drains the stock and they have the same need, or if both drain it and give back the same amount when they end. †
 - Names are refused exactly when one is repeated or unknown, and the name in the problem is such a one.
 - A cycle is only reported if no order keeps the chains. Its names are all different, and the chains have each just before the next, and the last just before the first.
 
@@ -129,23 +143,31 @@ These are claims on `assess`, or just below it:
 - Whatever the verdict, each step that's left is in the order exactly once, each chain keeps its order, and the plan's reserve, levels and tightest step are right.
 - The verdict follows from the space, the reserve and the floor as the table says. The plan says that it's the smallest exactly when its reserve equals the floor.
 - The plan and the floor don't depend on the space.
-- The order is the one that `plan` gives for the steps and links that are left, or else needs less. If `plan` says that its reserve is the smallest, that's the floor.
+- The order is the one that `plan` gives for the steps and links that are left, or else needs less. If `plan` says that its reserve is the smallest, that's the floor. †
 - A repeated name, an unknown name, a cycle or a step that's done too soon is always refused, and the names in such a problem are at fault. Amounts are refused only in the two cases above.
 - Every call comes to an end, and none panics.
 
-To follow the proof that the reserve is the smallest, read src/pool.stet (one fusion does no harm), src/forest.stet (what all the fusing leaves) and src/least.stet (so the best step can always go next). For the search, read src/proofs/search.stet.
+And if you name a last step:
+- If you get a plan, no step runs after it. It ends the order, unless every step is done.
+- The others have the order that's chosen for the steps and links that are left without it, or their quick order in just the exception above. `plan` refuses the amounts exactly when neither fits in Ints with the last step after it.
+- A plan from `plan` never needs more than the others' quick order followed by the last step. One from `assess` never needs more than `plan`'s way of ordering does for what's left.
+- The floor, and whether the plan says that it's the smallest, are as that section says.
+- A chain that goes on after it is always refused, and so is a last step that's done while others aren't. The names in those problems are the ones that the table gives.
+
+To follow the proof that the reserve is the smallest, read src/pool.stet (one fusion does no harm), src/forest.stet (what all the fusing leaves) and src/least.stet (so the best step can always go next). For the search, read src/proofs/search.stet, and for a last step, src/proofs/ending.stet.
 
 **Where the proofs stop.** They assume that memory doesn't run out, and rely on the claims of Stet's standard library and its `random`, some of which are assumed there. They don't say how near the smallest the reserve or the floor is if the chains of more than 20 steps join, or which fault is reported if there are several.
 
 ## What's only tested
 - The rest of which order is returned, when several need the smallest reserve, such as that helpful steps go from the smallest need.
+- That the steps before a last one get just the order and floor that they get from a call of your own without it. The proofs say that the same steps and links are ordered in the same way, but not that the links are listed in the same order, which can matter. tests/endings.tests makes both calls, for 4,000 random upgrades.
 - That the floor is as high as the first links make it. tests/verdicts.tests checks that against an exhaustive search, and that a cycle has the same names as from `plan`.
 - That `assess` finds better orders. tests/searching.tests expects the smallest reserve for upgrades of up to 100 packages, with random amounts and listed in any order, and for 200 small tangles.
-- That `assess` takes under two seconds for 1,000 steps, and at most two seconds more than three calls of `plan` for more. test/assessing.stet times up to 100,000 steps.
+- That `assess` takes under two seconds for 1,000 steps, and at most two seconds more than three calls of `plan` for more. test/assessing.stet times up to 100,000 steps, with and without a last step.
 - The wording of each problem.
 - That 20 steps take under a second, and that chains that don't join aren't searched. test/small.stet times both.
 - That large inputs don't take quadratic time. test/large.stet plans 200,000 steps with chains of ten shapes, and each plan has a limit that's scaled to the machine.
 
 The tests also check the proved rules by other means, in case a claim says the wrong thing. They compare the reserve with an exhaustive search, for 16,000 random cases of up to eight steps, 48 of up to 20 whose chains may join, and 300 of up to 60 whose chains don't. test/large.stet checks the order, levels, reserve and tightest step of each of its plans, and compares the reserve with a second algorithm's unless the chains join.
 
-`plan` is never worse than the order given, or than the quick order, because it compares their reserves as it runs, and `assess` is never worse than `plan` for the same reason. No other rule rests on a check of the answer at run time.
+`plan` is never worse than the order given, or than the quick order, because it compares their reserves as it runs, and `assess` is never worse than `plan` for the same reason. The exception for a last step is also found by trying the order. No other rule rests on a check of the answer at run time.
