@@ -55,7 +55,7 @@ Or they fail with a `Problem`, which for `measure` can only be the last of these
 | `:cycle(names)` | The chains put each of these steps before the next, and the last before the first |
 | `:done_too_soon(step, waits_for)` | Only from `assess`: `step` is done, and `waits_for`, which a chain has just before it, isn't. Or `step` is the last step, and `waits_for` is the first in your list that isn't done |
 | `:cannot_be_last(step, followed_by)` | `step` is to run last, and a chain has `followed_by` just after it |
-| `:too_large` | The order's reserve or one of its levels doesn't fit in an Int. `plan` doesn't look for another order just because of that |
+| `:too_large` | The order's reserve or one of its levels doesn't fit in an Int. `plan` doesn't look for another order just because of that, with [one exception](#a-step-that-runs-last) |
 
 ## Does it fit?
 `assess(steps, chains, space, done)` takes the space that you have now, and the names of the steps that have already run. `chains` and `done` may be left out, as in `assess(steps, space: 700)`. A space can't be negative, so check one from outside with `Space.of(number)`.
@@ -76,7 +76,7 @@ Done steps are left out, and their amounts are ignored, since your space already
 
 | Field | What it is |
 |-|-|
-| `plan` | A `Plan` for the steps that are left. It has `plan`'s order for them, unless one that needs less was found. `is_known_smallest` is true exactly when its reserve equals the floor |
+| `plan` | A `Plan` for the steps that are left. It has `plan`'s order for them, unless one that needs less was found, not counting any last step. `is_known_smallest` is true exactly when its reserve equals the floor |
 | `floor` | An amount below which no order that keeps the chains can run |
 | `verdict` | `:fits(spare, levels)` if the space is at least the reserve, with the level after each step, starting from the space. `:cannot_fit(to_free)` if it's below the floor. Otherwise `:not_known(to_free)`. Freeing `to_free` lets this plan's order run |
 
