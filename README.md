@@ -120,7 +120,9 @@ A search of 20 steps took 0.1 to 0.2 s, and its table takes 16 MB. Each step few
 A million steps took 0.6 s with no chains, 1.5 s in chains of ten, and 5 s with three million random links.
 
 ## What's proved
-These are claims on `plan` in headroom.stet, and hold for every input. The first four are proved of `measure` too. Those marked † are for calls with no last step, and the third list says what's proved in their place.
+These rules are claims in headroom.stet, and hold for every input, except that those marked † are only proved for calls with no last step. Chains *join* if a step waits for two others that could run in either order. The *quick order* is the one that [`plan` finds without a search](#how-plan-chooses).
+
+Of `plan`, with the first four proved of `measure` too:
 - Starting with the reported reserve, the level never drops below zero, during a step or after it. Any smaller reserve fails for that order.
 - The levels are right, and the tightest step is the first that would run short with one unit less.
 - Amounts are refused exactly when the order's reserve or one of its levels doesn't fit in an Int. For `plan`, that's the order that it chose. †
@@ -129,38 +131,46 @@ These are claims on `plan` in headroom.stet, and hold for every input. The first
 - With no chains, or with chains of any length that don't join, no other order that keeps them needs a smaller reserve. Separate chains and branching ones never join.
 - With at most 20 steps and any chains, no other order that keeps them needs a smaller reserve, and the amounts aren't refused. The one exception is if an order with the smallest reserve has amounts that don't fit in an Int.
 - If `is_known_smallest` is true, no order that keeps the chains needs less. With at most 20 steps, it's true exactly when none does. At any size, it's true if no step has two different steps just before it. From `measure`, it's always false.
-- If the quick order fits in Ints, there's a plan. A plan has that order, unless there are at most 20 steps and it has one that needs less, and the least of all. †
+- If the quick order fits in Ints, there's a plan. A plan only has another order if there are at most 20 steps, and then it needs less, and the least that any order does. †
 - With any chains, if the order that you gave keeps them, ends with any last step and fits in Ints, the reserve is no more than `measure` reports for that order.
 - With no chains, the helpful steps, whose change is zero or more, come before all that drain the stock. †
 - With no chains, equally good steps stay in the order given. Two steps are equally good if neither drains the stock and they have the same need, or if both drain it and give back the same amount when they end. †
 - Names are refused exactly when one is repeated or unknown, and the name in the problem is such a one.
 - A cycle is only reported if no order keeps the chains. Its names are all different, and the chains have each just before the next, and the last just before the first.
 
-These are claims on `assess`, or just below it:
-- If you're told that it fits, you never run short from your space, and the spare amount and the levels are right.
+Of `assess`:
+- If you're told that it fits, and you run the plan's order from your space, you never run short. The spare amount and the levels are right.
 - If you're told that it can't fit, no order that keeps your chains runs in your space. None runs below the floor.
 - If you free just what you're told to, it fits, with none spare.
 - Whatever the verdict, each step that's left is in the order exactly once, each chain keeps its order, and the plan's reserve, levels and tightest step are right.
-- The verdict follows from the space, the reserve and the floor as the table says. The plan says that it's the smallest exactly when its reserve equals the floor.
+- It fits if your space is at least the reserve, can't fit if it's below the floor, and is otherwise not known. The plan says that it's the smallest exactly when its reserve equals the floor.
 - The plan and the floor don't depend on the space.
-- The order is the one that `plan` gives for the steps and links that are left, or else needs less. If `plan` says that its reserve is the smallest, that's the floor. †
-- A repeated name, an unknown name, a cycle or a step that's done too soon is always refused, and the names in such a problem are at fault. Amounts are refused only in the two cases above.
+- The order is the one that `plan` gives for what's left, or else needs less. If `plan` says that its reserve is the smallest, that's the floor. †
+- A repeated name, an unknown name, a cycle or a step that's done too soon is always refused, and the names in such a problem are at fault.
+- Amounts are refused only if `plan` refuses what's left, or if it fits and a level from your space is too large for an Int.
 - Every call comes to an end, and none panics.
 
 And if you name a last step:
 - If you get a plan, no step runs after it. It ends the order, unless every step is done.
-- The others have the order that's chosen for the steps and links that are left without it, or their quick order in just the exception above. `plan` refuses the amounts exactly when neither fits in Ints with the last step after it.
-- A plan from `plan` never needs more than the others' quick order followed by the last step. One from `assess` never needs more than `plan`'s way of ordering does for what's left.
-- The floor, and whether the plan says that it's the smallest, are as that section says.
-- A chain that goes on after it is always refused, and so is a last step that's done while others aren't. The names in those problems are the ones that the table gives.
+- The others have the order that they'd get without it. If the whole is then too large for Ints, they have their quick order instead. `plan` refuses the amounts exactly when that's too large as well.
+- A plan from `plan` never needs more than the others' quick order followed by the last step. One from `assess` never needs more than `plan` does for what's left.
+- The floor is the others' floor, or what you'd have to start with for the last step to run after them, whichever is more.
+- The plan says that it's the smallest exactly if the last step has nothing to spare, or if the others keep the order that they'd get without it, and that plan would say so.
+- A chain that goes on after it is always refused, and so is a last step that's done while others aren't. Each of those problems names the last step, and the step that follows it or the first that isn't done.
 
 To follow the proof that the reserve is the smallest, read src/pool.stet (one fusion does no harm), src/forest.stet (what all the fusing leaves) and src/least.stet (so the best step can always go next). For the search, read src/proofs/search.stet, and for a last step, src/proofs/ending.stet.
 
-**Where the proofs stop.** They assume that memory doesn't run out, and rely on the claims of Stet's standard library and its `random`, some of which are assumed there. They don't say how near the smallest the reserve or the floor is if the chains of more than 20 steps join, or which fault is reported if there are several.
+**Where the proofs stop.**
+- Some rules compare your call with another, for what's left or without the last step. The proofs give that call the same steps and links, but don't say that its chains are listed as yours are, which can matter. So it's only tested that a call of your own agrees.
+- They don't say how near the smallest the reserve is, if the chains of more than 20 steps join. Asking again partway through can then even turn `:fits` into `:not_known`, unless you list the steps in the earlier plan's order.
+- They don't say how high the floor is, unless `plan` knows that its reserve is the smallest. With more than 20 steps it can be far too low even if nothing joins, as with the chains [a, c] and [a, b, c].
+- They don't say which fault is reported if there are several.
+- They assume that memory doesn't run out, and rely on the claims of Stet's standard library and its `random`, some of which are assumed there.
 
 ## What's only tested
 - The rest of which order is returned, when several need the smallest reserve, such as that helpful steps go from the smallest need.
-- That the steps before a last one get just the order and floor that they get from a call of your own without it. The proofs say that the same steps and links are ordered in the same way, but not that the links are listed in the same order, which can matter. tests/endings.tests makes both calls, for 4,000 random upgrades.
+- That the steps before a last one get just the order and floor that they get from a call of your own without it. tests/endings.tests makes both calls, for 4,000 random upgrades.
+- That `assess` never needs more than your own call of `plan` for the steps that are left. tests/verdicts.tests makes both calls, for as many.
 - That the floor is as high as the first links make it. tests/verdicts.tests checks that against an exhaustive search, and that a cycle has the same names as from `plan`.
 - That `assess` finds better orders. tests/searching.tests expects the smallest reserve for upgrades of up to 100 packages, with random amounts and listed in any order, and for 200 small tangles.
 - That `assess` takes under two seconds for 1,000 steps, and at most two seconds more than three calls of `plan` for more. test/assessing.stet times up to 100,000 steps, with and without a last step.
