@@ -14,3 +14,25 @@ No rule forbids these, and none makes a user run short, but each can hold up an 
 1. **An upgrade that fits can stop fitting when I ask again partway through.** For i from 0 to 11, take downloads d*i* (s, -s) with s = 1 + 12i % 100, followed by cleanups c*i* (0, 1 + 16i % 100). For each i in turn, give the chains [d*i*, c*i*], [d*i+1*, c*i*] and [d*i+2*, c*i*], counting round from d11 to d0. With space 75 it fits, and d10 runs first and leaves 54. With d10 done and space 54, the verdict is `:not_known(32)`, though the rest of the first order runs in 54. This happened to 10 of 240 random upgrades with many joins. Listing the steps in the first plan's order avoids it (rule 9). Should callers be told to do that, or should `assess` see to it?
 2. **One more step can multiply the reserve.** Take index (900, -50), a (10, -10), b (10, -10) and cleanup (0, +1000), with the chains [a, cleanup] and [b, cleanup], and add steps (0, 0) that are in no chain. `plan` needs 20 for 20 steps, and 900 for 21. `assess` needs 20 for 10,000 steps, but for 10,001 and space 20 it says `:not_known(880)`. README.md gives both limits. Are they acceptable when so few steps are linked?
 3. **A link that the others imply can lose a *can't fit*.** Take a (10, -10), b (500, -500), c (0, +1000), index (900, -50) and 17 steps (0, 0), with space 100. With the chains [a, b, c] and [a, c], the floor is 510 and it can't fit. With [a, c] listed first, the floor is 10 and the verdict is `:not_known(410)`, though nothing joins and 510 is the smallest. README.md says that the chains' order matters to the floor. Should it here?
+
+## 2027-01-08, at 55f301e
+**One bug was found.** No answer was wrong, but callers can't ship.
+
+### Bug: a program that calls `plan` or `assess` can't be released
+- **Input.** Make a program with `stet new caller tool`, empty its src/ and test/, and drop the starter's `limits` entry from package.stet. Add this package with `stet add DIR local/headroom`, save README.md's first example as src/main.stet, and run `stet release`.
+- **The right answer.** It writes out/main, which prints what README.md shows. SPEC.md asks for a package that other programs import, and a release is how they ship. The example names no last step, and it does release with the package as it was before that ticket, at 2f39671.
+- **What happened.** After about three minutes it exits with 1, and builds nothing: `release: FAILED: 4 claims aren't proved`. All four are in the caller's copy of this package, at src/ending.stet:18 (for the step at src/progress.stet:318) and src/proofs/ending.stet:112, 139 and 172. The caller's `stet prove` fails alike. A program that only calls `assess` fails with five claims, and one that only calls `measure` is released.
+- **What didn't help.** It also fails with `--fresh`, with `--thorough`, with this package's proofs/ copied into the caller, from a release made by `stet publish`, and at 94500d3, before the proofs were pruned.
+- **Where it doesn't show.** The caller's `stet run`, `stet build` and `stet prove deps` all pass, and so does `stet release` in this package.
+
+### What else was tried
+- The ticket's seven cases and README.md's examples give the answers shown.
+- With no last step, 6,000 random upgrades got the same answers as at 2f39671. The times for 1,000 to 300,000 steps were the same too.
+- 600 random upgrades got the same answers from a plain build, a development build and JavaScript. So did 16 tasks that made one call together.
+- 317,400 combinations of three steps, two chains, done steps and a last step matched a separate model, in the reserve, the verdict, which fault is reported and its wording.
+- For 600 upgrades, renaming the steps, scaling the amounts or giving each chain twice changed nothing else, and listing the steps in the plan's order never needed more.
+- 420 shuffled upgrades with many joins were built from an order that fits. `assess` said that all of up to 1,000 steps fit, and 8 of 10 with 10,000 steps. The other two were `:not_known`.
+- Long and similar names, dense or repeated links and large cycles weren't slow. The slowest of 300 shapes chosen to slow the search took 0.6 s, where README.md reports 0.2 s and NOTES.md allows two.
+
+### For the owner to decide
+1. **The largest space can be refused.** For the ticket's five steps and their chain, `assess` with a space of `Int.max_value()` fails with `:too_large`, as README.md says that it will. A caller who passes that for "no limit" gets an error, and not *fits*. Is that acceptable?
