@@ -34,6 +34,14 @@ with_steps() {
 # Releases src/main.stet, and checks what it prints.
 expect_released() {
   stet release
+
+  # A proof that passes here needn't pass in another program, so a release mustn't need any of ours.
+  # It does as soon as it reaches a `pub` function that has a `proved require`, even in src/.
+  if ! grep -q 'not proved here, because they all belong to packages' out/main.report; then
+    echo "the release had to prove some of the package's claims" >&2
+    exit 1
+  fi
+
   printed=$(out/main)
   if [ "$printed" != "$1" ]; then
     printf 'expected:\n%s\nbut it printed:\n%s\n' "$1" "$printed" >&2
