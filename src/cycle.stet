@@ -7,7 +7,7 @@ import ./schedule { is_finished, keeps_links }
 import ./stock { Step }
 
 // Fails if the schedule left steps out. The cycle that it names doesn't depend on the ranks.
-pub fn refuse_any(steps: [Step], chains: [List<Text>], links: Links, scheduled: [Size])
+internal fn refuse_any(steps: [Step], chains: [List<Text>], links: Links, scheduled: [Size])
     fails Problem {
   proved require links.matches(steps, chains), steps.all_distinct(step => step.name)
   proved require keeps_links(scheduled, links), is_finished(scheduled, links)

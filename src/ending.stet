@@ -15,7 +15,8 @@ import ./stock { Step, demand_of, fits_in_ints, is_enough, level_after, runs_bef
 
 // Plans the other steps and their chains, and then runs the last.
 pub fn plan(others: [Step], chains: [List<Text>], last: Step) -> Plan fails Problem {
-  proved require names_are_valid(others, chains), has_an_order(others, chains)
+  spec is_valid = names_are_valid(others, chains) and has_an_order(others, chains)
+
   claim if succeeds {
     result.is_accurate() and is_ending(result.order, others, chains, last)
   }
@@ -32,7 +33,7 @@ pub fn plan(others: [Step], chains: [List<Text>], last: Step) -> Plan fails Prob
     result.is_known_smallest
   }
 
-  claim if others.size <= 20 and best_endings_fit(others, chains, last) {
+  claim if is_valid and others.size <= 20 and best_endings_fit(others, chains, last) {
     succeeds and result.is_known_smallest
   }
 
@@ -45,7 +46,7 @@ pub fn plan(others: [Step], chains: [List<Text>], last: Step) -> Plan fails Prob
     }
   }
 
-  claim if fails { fails :too_large }
+  claim if is_valid and fails { fails :too_large }
   claim if ordering.choose(others, chains) returns choice
       and ordering.quick(others, chains) returns quick {
     if fits_in_ints(first_to_fit(choice.order, quick.order, last)) {
@@ -123,7 +124,8 @@ pub fn plan(others: [Step], chains: [List<Text>], last: Step) -> Plan fails Prob
 
 // The outlook for the other steps and their chains, once the last has run after them.
 pub fn outlook(others: [Step], chains: [List<Text>], last: Step) -> Outlook fails Problem {
-  proved require names_are_valid(others, chains), has_an_order(others, chains)
+  spec is_valid = names_are_valid(others, chains) and has_an_order(others, chains)
+
   claim if succeeds {
     result.plan.is_accurate() and is_ending(result.plan.order, others, chains, last)
   }
@@ -135,7 +137,7 @@ pub fn outlook(others: [Step], chains: [List<Text>], last: Step) -> Outlook fail
       and result.plan.is_known_smallest == (result.plan.reserve == result.floor)
   }
 
-  claim if fails { fails :too_large }
+  claim if is_valid and fails { fails :too_large }
   claim if Outlook.of(others, chains) returns before
       and ordering.quick(others, chains) returns quick {
     if fits_in_ints(first_to_fit(before.plan.order, quick.order, last)) {
@@ -149,7 +151,7 @@ pub fn outlook(others: [Step], chains: [List<Text>], last: Step) -> Outlook fail
     Outlook.of(others, chains) returns before and is_floor(before.floor, others, chains, none)
   }
 
-  claim if fails { plan(others, chains, last) fails :too_large }
+  claim if is_valid and fails { plan(others, chains, last) fails :too_large }
   claim if plan(others, chains, last) returns planned {
     succeeds and result.plan.reserve <= planned.reserve
   }

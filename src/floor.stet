@@ -13,7 +13,7 @@ import ./stock { Step, is_enough, is_numbered }
 
 // The least reserve if each step waited only for its first link. Those links never join, so ranking
 // finds their best order, and any order that keeps all the links keeps those.
-pub fn of(steps: [Step], links: Links) -> i128 {
+internal fn of(steps: [Step], links: Links) -> i128 {
   proved require links.before.size == steps.size
   claim result >= 0 and is_lower_bound(result, steps, links)
   claim never panics

@@ -18,7 +18,7 @@ const max_work = 100_000_000
 
 // Returns the steps' numbers in an order that keeps the links, as `start` has to. It stops early if
 // it gets down to the floor.
-pub fn better_order(steps: [Step], links: Links, start: [Size], floor: Int) -> List<Size> {
+internal fn better_order(steps: [Step], links: Links, start: [Size], floor: Int) -> List<Size> {
   proved require 0 < steps.size == links.before.size, is_complete(start, links)
   claim is_complete(result, links)
   claim never panics

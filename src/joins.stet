@@ -17,7 +17,7 @@ pub fn only_branch(links: Links) -> Bool {
 
 // Whether some step waits for two others that could run in either order. `order` is any that keeps
 // the links.
-pub fn any_among_few(links: Links, order: [Size]) -> Bool {
+internal fn any_among_few(links: Links, order: [Size]) -> Bool {
   proved require links.before.size <= capacity, is_complete(order, links)
   claim if not result { never_join(links) }
   claim never panics

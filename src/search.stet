@@ -18,7 +18,7 @@ data Task { block: Block, waits_for: StepSet }
 data Start { step: Size, demand: i128 }
 
 // Returns the steps' numbers in an order that needs the least reserve of all that keep the links.
-pub fn best_order(steps: [Step], links: Links) -> List<Size> {
+internal fn best_order(steps: [Step], links: Links) -> List<Size> {
   proved require steps.size <= max_steps, links.before.size == steps.size
   proved require any valid: List<Size> { is_complete(valid, links) }
   claim is_complete(result, links)

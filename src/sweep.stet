@@ -21,14 +21,14 @@ pub type View { pub readonly blocks: List<Block>, pub readonly waits_for: List<L
   claim every awaited in @waits_for { are_below(awaited, @blocks.size) }
   claim every block in @blocks { block.is_within(1) }
 
-pub fn View.forward(steps: [Step], links: Links) -> View {
+internal fn View.forward(steps: [Step], links: Links) -> View {
   proved require links.before.size == steps.size
   claim result.blocks.size == steps.size
 
   View { blocks: steps.map(step => Block.of(step)), waits_for: links.before }
 }
 
-pub fn View.backward(steps: [Step], links: Links) -> View {
+internal fn View.backward(steps: [Step], links: Links) -> View {
   proved require links.before.size == steps.size
   claim result.blocks.size == steps.size
 
@@ -36,7 +36,7 @@ pub fn View.backward(steps: [Step], links: Links) -> View {
 }
 
 // The least level that the steps with these numbers can start at, in this order.
-pub fn View.demand_of(self, order: [Size]) -> i128 {
+internal fn View.demand_of(self, order: [Size]) -> i128 {
   proved require are_below(order, @blocks.size)
   claim never panics
 
@@ -63,7 +63,7 @@ const group_cost = 20
 
 // Given an order that keeps the links, returns one that does too, and needs no more. Once the
 // budget is spent, no more steps move.
-pub fn View.sweep(self, order: [Size], edit budget: Budget) -> List<Size> {
+internal fn View.sweep(self, order: [Size], edit budget: Budget) -> List<Size> {
   proved require are_below(order, @blocks.size)
   claim result.size == order.size and are_below(result, @blocks.size)
   claim never panics

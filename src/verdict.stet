@@ -16,12 +16,14 @@ pub type Verdict =
   | not_known(to_free: Int)
 
 pub fn Verdict.of(plan: Plan, floor: Int, space: Space) -> Verdict fails Problem {
-  proved require plan.is_accurate(), floor <= plan.reserve
-  claim if succeeds { result.is_right(plan, floor, space) }
-  claim if space >= plan.reserve and not levels_fit(plan.order, space) {
-    fails :too_large
-  } else {
-    succeeds
+  require 0 <= floor <= plan.reserve
+  claim if plan.is_accurate() and succeeds { result.is_right(plan, floor, space) }
+  claim if plan.is_accurate() {
+    if space >= plan.reserve and not levels_fit(plan.order, space) {
+      fails :too_large
+    } else {
+      succeeds
+    }
   }
 
   claim never panics

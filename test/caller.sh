@@ -27,7 +27,7 @@ readme_block() {
 # Prints a main that has the steps of README.md's first example, and then the lines that it reads.
 with_steps() {
   readme_block stet 1 | sed '/^  ]$/q'
-  cat
+  sed 's/^./  &/'
   echo '}'
 }
 
@@ -59,12 +59,12 @@ expect_released 'no order fits, so free 20'
 
 # This makes every call, with a last step.
 with_steps > src/main.stet << 'END'
-  chains: List<List<Text>> = [["install", "remove old version"]]
-  plan = headroom.plan(steps, chains, last: "remove old version")
-  Console.print("planned {plan.reserve} {plan.levels}")
-  found = headroom.assess(steps, chains, 900, last: "remove old version")
-  if found.verdict is :fits(spare, _) { Console.print("fits with {spare}") }
-  Console.print("measured {headroom.measure(steps).reserve}")
+chains: List<List<Text>> = [["install", "remove old version"]]
+plan = headroom.plan(steps, chains, last: "remove old version")
+Console.print("planned {plan.reserve} {plan.levels}")
+found = headroom.assess(steps, chains, 900, last: "remove old version")
+if found.verdict is :fits(spare, _) { Console.print("fits with {spare}") }
+Console.print("measured {headroom.measure(steps).reserve}")
 END
 expect_released 'planned 900 [850, 550, 1550]
 fits with 0
