@@ -1,19 +1,8 @@
 #!/bin/sh
-# Adds the package to a new program, as a user would, and releases and runs that with several mains.
-# Nothing else shows what a caller's release does, since the tests import the package in place.
+# Releases and runs a program that has added the package, with several mains. Nothing else shows
+# what a caller's release does, since the tests import the package in place.
 
-set -eu
-package=$PWD
-work=$(mktemp -d)
-trap 'rm -rf "$work"' EXIT
-
-cd "$work"
-stet new caller tool > /dev/null
-cd caller
-rm src/* test/*
-sed '/^limits /,$d' package.stet > ../package.stet
-mv ../package.stet .
-stet add "$package" local/headroom > /dev/null
+. test/support/new_caller.sh
 
 # Prints README.md's block of this language and number.
 readme_block() {
