@@ -174,7 +174,7 @@ To follow the proof that the reserve is the smallest, read src/pool.stet (one fu
 - That the floor is as high as the first links make it. tests/verdicts.tests checks that against an exhaustive search, and that a cycle has the same names as from `plan`.
 - That `assess` finds better orders. tests/searching.tests expects the smallest reserve for upgrades of up to 100 packages, with random amounts and listed in any order, and for 200 small tangles.
 - That `assess` takes under two seconds for 1,000 steps, and at most two seconds more than three calls of `plan` for more. test/assessing.stet times up to 100,000 steps, with and without a last step.
-- That a program which uses the package can be released, without having to prove any of these claims again. test/caller.sh releases and runs this page's examples, and a program that makes every call.
+- That a program which uses the package can be released, without having to prove any of these claims again. test/caller.sh releases and runs this page's examples, and a program that makes every call. One whose own claims rest on these does prove them again, which takes about two minutes, and slow/claims.sh releases such a program.
 - The wording of each problem.
 - That 20 steps take under a second, and that chains that don't join aren't searched. test/small.stet times both.
 - That large inputs don't take quadratic time. test/large.stet plans 200,000 steps with chains of ten shapes, and each plan has a limit that's scaled to the machine.

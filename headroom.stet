@@ -386,6 +386,7 @@ pub proof fn freeing_is_enough(
 }
 
 proof fn plan_is_only_bettered(steps: [Step], chains: [List<Text>]) {
+  require steps.size <= Size.max_items()
   claim if Outlook.of(steps, chains) returns found {
     if plan(steps, chains) returns planned {
       (found.plan.order == planned.order or found.plan.reserve < planned.reserve)

@@ -141,6 +141,12 @@ fn Left.set_aside(edit self, name: Str) {
     if chain.last() == name { _ = chain.pop() }
   }
 
+  prove every chain in old @chains {
+    every place in 0..chain.size - 1 { chain[place] != name }
+  } by {
+    prove has_link(chain, chain[place], chain[place + 1])
+  }
+
   proof ends_are_cut(name, old @chains, @chains)
   prove @steps == steps_left(old @steps, [name])
   prove every whole: List<Step> {
@@ -305,19 +311,17 @@ proof fn rest_has_an_order(
   permutation_filter(whole, steps, step => not done.has(step.name))
 }
 
-// A step that no chain goes on after is only at their ends, so cutting it off there leaves it out.
+// If a step is only at the ends of chains, cutting it off there leaves it out.
 proof fn ends_are_cut(name: Text, chains: [List<Text>], rests: [List<Text>]) {
-  require ends_its_chains(name, chains), rests.size == chains.size
+  require rests.size == chains.size
+  require every chain in chains {
+    every at in 0..chain.size - 1 { chain[at] != name }
+  }
+
   require every at, chain in chains { rests[at] == cut_off(name, chain) }
   claim every at, rest in rests {
     every other in rest { other != name and chains[at].has(other) }
   }
 
   claim are_links_left(rests, chains, [name])
-
-  prove every chain in chains {
-    every at in 0..chain.size - 1 { chain[at] != name }
-  } by {
-    prove has_link(chain, chain[at], chain[at + 1])
-  }
 }

@@ -1,4 +1,7 @@
 // Carries what's known of the other steps over to the orders that end with the last.
+//
+// `every order: List<Step>` only covers lists that code could hold, and a lemma's may be longer. So
+// those that build an order require a size, which the prover won't infer in a caller's project.
 
 part of ending
 
@@ -105,6 +108,7 @@ proof fn least_carries_back(
   rests: [List<Text>],
   last: Step,
 ) {
+  require steps.size <= Size.max_items()
   require is_split(steps, chains, others, rests, last)
   require is_permutation(front, others), needs_least(front + [last], steps, chains, last.name)
   require not is_enough(front, needed_for(last, others)),
@@ -134,6 +138,7 @@ proof fn no_join_is_added(
   rests: [List<Text>],
   last: Step,
 ) {
+  require steps.size <= Size.max_items()
   require is_split(steps, chains, others, rests, last)
   claim if chains_only_branch(steps, chains) { chains_only_branch(others, rests) }
   claim if chains_join(others, rests) { chains_join(steps, chains) }
@@ -168,6 +173,7 @@ proof fn best_orders_still_fit(
   rests: [List<Text>],
   last: Step,
 ) {
+  require steps.size <= Size.max_items()
   require is_split(steps, chains, others, rests, last), best_orders_fit(steps, chains, last.name)
   claim every order: List<Step> {
     if is_permutation(order, others)
@@ -190,6 +196,7 @@ pub proof fn carries_over(
   rests: [List<Text>],
   last: Step,
 ) {
+  require steps.size <= Size.max_items()
   require is_split(steps, chains, others, rests, last)
   claim every order: List<Step> {
     if is_ending(order, others, rests, last) {
