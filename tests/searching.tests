@@ -17,6 +17,9 @@ fn downloads() -> List<Step> {
 test "two downloads and their cleanup go before an index, among 21 steps" {
   expect plan(downloads(), cleanup_waits).reserve == 900
   expect assess(downloads(), cleanup_waits, 20).verdict is :fits(0, _)
+
+  found = assess(downloads(), cleanup_waits, 9)
+  expect found.plan.reserve == 20 and found.floor == 10 and found.verdict == :cannot_fit(11)
 }
 
 test "with 20 steps left, the floor is the smallest reserve" {
