@@ -225,6 +225,7 @@ pub fn assess(
   last: Str? = none,
 ) -> Assessment fails Problem {
   spec to_run = steps_left(steps, done)
+  spec others = to_run.filter(step => step.name != last)
 
   // Each step that's left runs once, each chain keeps its order, and the plan's report is right.
   claim if succeeds {
@@ -258,6 +259,12 @@ pub fn assess(
     is_floor(result.floor, to_run, chains, last)
       and result.floor <= result.plan.reserve
       and result.plan.is_known_smallest == (result.plan.reserve == result.floor)
+  }
+
+  // Unless the chains of the steps that are left join before any last step, I'm never left
+  // guessing.
+  claim if succeeds and not chains_join(others, chains) {
+    result.floor == result.plan.reserve and result.verdict is not :not_known(_)
   }
 
   // The verdict and its amounts follow from the reserve, the floor and the space.

@@ -1,7 +1,9 @@
 // Links that the others already imply, which mustn't hide that an upgrade can't fit.
 
-import headroom { Step, assess }
-import ./model { padded, step }
+import headroom { Step, assess, plan }
+import random
+import ./draws { random_steps }
+import ./model { names, padded, step }
 
 fn upgrade(idle: Size) -> List<Step> {
   busy = [step("a", 10, -10), step("b", 500, -500), step("c", 0, 1000), step("index", 900, -50)]
@@ -24,4 +26,35 @@ test "so it does with a step done and another last" {
   steps = upgrade(17) + [step("p", 5, -5), step("restart", 900, 0)]
   found = assess(steps, [["p", "c"], ["a", "c"], ["p", "a", "b", "c"]], 500, ["p"], "restart")
   expect found.plan.reserve == 510 and found.floor == 510 and found.verdict == :cannot_fit(10)
+}
+
+test "deep trees with many such links have the floor that they'd have without, however it's all listed" {
+  var rng = random.new(1)
+  for round in 0..200 {
+    var steps = random_steps(30 + rng.below(200), round, edit rng)
+    all = names(steps)
+
+    // Each step hangs from one of the few before it, and is linked again to one further up.
+    var lines: List<List<Text>> = [[all[0]]]
+    var tree = List<List<Text>>(), implied = List<List<Text>>()
+    for name in all[1..] {
+      above = lines[lines.size - 1 - rng.below(min(lines.size, 3))]
+      tree.push([above[above.size - 1], name])
+      implied.push([above[rng.below(above.size)], name])
+      lines.push(above + [name])
+    }
+
+    // The last step joins branches, and so do steps that are done.
+    var chains =
+      tree + implied + all.map(name => [name, "restart"]) + [["p", all[0]], ["q", all[0]]]
+    steps.push(step("restart", 0, 0))
+    smallest = plan(steps, tree, "restart")
+    expect smallest.is_known_smallest
+
+    steps.extend([step("p", 1, 1), step("q", 1, 1)])
+    rng.shuffle(edit steps)
+    rng.shuffle(edit chains)
+    found = assess(steps, chains, 0, ["p", "q"], "restart")
+    expect found.floor == smallest.reserve and found.plan.is_known_smallest
+  }
 }

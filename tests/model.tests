@@ -117,6 +117,22 @@ pub fn first_links(chains: [List<Text>]) -> List<List<Text>> {
   links
 }
 
+// Whether some step has two just before it, and the chains lead from neither of those to the other.
+pub fn has_join(chains: [List<Text>]) -> Bool {
+  links = chains.flat_map(
+    chain => List.filled_by(max(chain.size - 1, 0), at => (chain[at], chain[at + 1]))
+  )
+  links.any(
+    ((a, next)) => links.any(
+      ((b, other)) => next == other and not leads_to(a, b, links) and not leads_to(b, a, links)
+    )
+  )
+}
+
+fn leads_to(from: Str, to: Str, links: [(Text, Text)]) -> Bool {
+  from == to or links.any(((earlier, later)) => earlier == from and leads_to(later, to, links))
+}
+
 // Whether some chain has this done step just after one that isn't done.
 pub fn is_done_too_soon(name: Str, waits_for: Str, chains: [List<Text>], done: [Text]) -> Bool {
   done.has(name) and not done.has(waits_for) and any chain in chains {

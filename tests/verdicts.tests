@@ -3,7 +3,7 @@
 import headroom { Step, assess, plan }
 import ./draws { for_random_steps }
 import ./model {
-  expect_valid, first_links, first_short, is_done_too_soon, levels_from, names, padded,
+  expect_valid, first_links, first_short, has_join, is_done_too_soon, levels_from, names, padded,
   smallest_reserve,
 }
 
@@ -20,6 +20,7 @@ fn expect_sound(steps: [Step], count: Size, chains: [List<Text>], done: [Text]) 
   reserve = found.plan.reserve
   expect_valid(found.plan, left, rests)
   expect loosest <= found.floor <= smallest
+  if not has_join(rests) { expect found.floor == smallest and reserve == smallest }
   expect found.plan.is_known_smallest == (found.floor == reserve)
 
   planned = plan(left, rests)
