@@ -1,8 +1,8 @@
 // Tells whether chains join, which is the only case in which ranking can miss the best order.
 
 import ./links { Links }
-import ./schedule { is_complete, precedes }
-import ./step_set { StepSet, capacity, no_steps }
+import ./schedule { is_complete, keeps_links, precedes }
+import ./trees { Trees }
 
 // Whether no step has two different steps just before it. Such chains never join.
 pub fn only_branch(links: Links) -> Bool {
@@ -17,39 +17,38 @@ pub fn only_branch(links: Links) -> Bool {
 
 // Whether some step waits for two others that could run in either order. `order` is any that keeps
 // the links.
-internal fn any_among_few(links: Links, order: [Size]) -> Bool {
-  proved require links.before.size <= capacity, is_complete(order, links)
-  claim if not result { never_join(links) }
+internal fn exist(links: Links, order: [Size]) -> Bool {
+  proved require is_complete(order, links)
+  claim result == not never_join(links)
   claim never panics
+  claim terminates
 
-  // For each step, itself and all that have to run before it.
-  var up_to = List.filled(links.before.size, no_steps)
+  // Until something joins, all that have to run before a step are in one line above it.
+  var trees = Trees.new(links.before.size)
   for at, step in order {
-    invariant every done in order[..at] { is_line_to(done, up_to[done], links) }
+    invariant trees.lines.size == links.before.size
+    invariant every other, line in trees.lines {
+      if order[..at].has(other) {
+        is_line(line, links) and every above in line { order[..at].has(above) }
+      } else {
+        line == [other]
+      }
+    }
+
     invariant every done in order[..at] { take_turns(links.before[done], links) }
 
     before = links.before[step]
-    var earlier = no_steps
-    for count, other in before {
-      invariant every member in 0..capacity {
-        earlier.has(member) == any seen in before[..count] { up_to[seen].has(member) }
-      }
-
-      earlier = earlier.union(up_to[other])
+    nearest = before.max_by(earlier => trees.depth_of(earlier)) else continue
+    if before.first_where(earlier => not trees.is_on_line(earlier, nearest)) is some(other) {
+      prove not trees.lines[other].has(nearest)
+      proof can_go_first(nearest, other, trees.lines[nearest], order, links)
+      proof can_go_first(other, nearest, trees.lines[other], order, links)
+      prove not take_turns(before, links)
+      return true
     }
 
-    // Nothing joins here if one of the steps just before this one already waits for all the others.
-    if not before.is_empty() and not before.any(last => up_to[last] == earlier) { return true }
-    prove every other in before {
-      is_line_to(other, up_to[other], links) and earlier.has(other)
-    }
-
-    proof if before.find_where(last => up_to[last] == earlier) is some(found) {
-      line_goes_on(before[found], step, earlier, links)
-    }
-
-    prove is_line_to(step, earlier.plus(step), links) and take_turns(before, links)
-    up_to[step] = earlier.plus(step)
+    proof line_goes_on(trees.lines[nearest], step, links)
+    trees.hang(step, nearest)
   }
 
   false
@@ -76,23 +75,44 @@ pub spec fn always_precedes(earlier: Size, later: Size, links: Links) -> Bool {
   }
 }
 
-// Whether these steps can only run in one order, which ends with `last`.
-spec fn is_line_to(last: Size, line: StepSet, links: Links) -> Bool {
-  line.has(last) and every a in 0..capacity {
-    if line.has(a) {
-      (a == last or always_precedes(a, last, links)) and every b in 0..capacity {
-        if line.has(b) { are_in_line(a, b, links) }
-      }
-    }
+// Whether these steps wait for no others, and can only run in this order.
+spec fn is_line(line: [Size], links: Links) -> Bool {
+  keeps_links(line, links) and every later in 0..line.size {
+    every earlier in 0..later { always_precedes(line[earlier], line[later], links) }
   }
 }
 
-proof fn line_goes_on(last: Size, next: Size, line: StepSet, links: Links) {
-  require is_line_to(last, line, links)
-  require next < links.before.size <= capacity, links.before[next].has(last)
-  claim is_line_to(next, line.plus(next), links)
+proof fn line_goes_on(line: [Size], next: Size, links: Links) {
+  require is_line(line, links), line.size > 0, not line.has(next), next < links.before.size
+  require links.before[next].has(line[line.size - 1])
+  require every earlier in links.before[next] { line.has(earlier) }
+  claim is_line(line + [next], links) and take_turns(links.before[next], links)
 
-  prove every a in 0..capacity {
-    if line.has(a) { always_precedes(a, next, links) }
-  }
+  prove every earlier in line { always_precedes(earlier, next, links) }
+}
+
+// A step needn't wait for another that's missing from a start which reaches it, since the rest of
+// any order can follow that start.
+proof fn can_go_first(step: Size, other: Size, start: [Size], order: [Size], links: Links) {
+  require keeps_links(start, links), is_complete(order, links)
+  require start.has(step), not start.has(other)
+  claim not always_precedes(other, step, links)
+
+  spec whole = start + order.filter(each => not start.has(each))
+  rest_can_follow(start, order, order.size, links)
+  prove is_complete(whole, links)
+  pigeonhole_in_range(whole, each => each, 0, links.before.size)
+  prove not precedes(whole, other, step)
+}
+
+proof fn rest_can_follow(start: [Size], order: [Size], count: Int, links: Links) {
+  spec whole = start + order[..count].filter(each => not start.has(each))
+
+  require keeps_links(start, links), keeps_links(order, links), 0 <= count <= order.size
+
+  claim keeps_links(whole, links)
+
+  decreases count
+
+  if count > 0 { rest_can_follow(start, order, count - 1, links) }
 }

@@ -29,9 +29,24 @@ test "a join is found exactly when two steps just before one have no path betwee
     before.any(a => before.any(b => not leads_to(a, b, links) and not leads_to(b, a, links)))
   }
 
-  expect any_among_few(links, [4, 3, 2, 1, 0]) == expected
+  expect exist(links, [4, 3, 2, 1, 0]) == expected
 }
 
 fn leads_to(from: Size, to: Size, links: Links) -> Bool {
   from == to or links.after[from].any(next => leads_to(next, to, links))
+}
+
+test "a join is found wherever it is in a deep tree, and a link from further up isn't one" {
+  // Steps 0 to 39 are in one line, and steps 40 to 59 branch off it at 20.
+  names = List.filled_by(60, at => "{at}")
+  (earlier, later) = (each(0..60), each(0..60))
+  if earlier >= later { return }
+
+  chains: List<List<Text>> = [
+    names[..40],
+    names[20..21] + names[40..],
+    [names[earlier], names[later]],
+  ]
+  links = Links.of(names.map(name => Step { name, need: 0, change: 0 }), chains)
+  expect exist(links, List.filled_by(60, at => at)) == (20 < earlier < 40 and later > 40)
 }

@@ -65,7 +65,7 @@ pub fn choose(steps: [Step], chains: [List<Text>]) -> Choice fails Problem {
     return Choice { order, is_known_smallest: false, numbers, links }
   }
 
-  if not joins.any_among_few(links, numbers) {
+  if not joins.exist(links, numbers) {
     proof naming.chains_never_join(steps, chains, links)
     return Choice { order, is_known_smallest: true, numbers, links }
   }

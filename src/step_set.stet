@@ -47,12 +47,6 @@ pub fn StepSet.minus(self, step: Size) -> StepSet {
   StepSet { bits: @bits & ~(1 << step) }
 }
 
-pub fn StepSet.union(self, other: StepSet) -> StepSet {
-  claim every step in 0..capacity { result.has(step) == (@has(step) or other.has(step)) }
-
-  StepSet { bits: @bits | other.bits }
-}
-
 pub proof fn only_one_is_empty(set: StepSet) {
   claim (set == no_steps) == every step in 0..capacity { not set.has(step) }
 }
