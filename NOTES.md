@@ -25,6 +25,7 @@ If I name a last step, then wherever a rule compares a plan with other orders, o
 16. If I name a last step and get a plan, no step runs after it.
 17. If I name none, my plan, floor and verdict are just what they'd be if no step could be named.
 18. A program that uses any of the package's calls, as README.md shows them, can be released.
+19. If the chains of the steps that are left don't join, not counting any last step, and my amounts stay inside an Int, the floor is the smallest reserve, so the verdict is never *not known*.
 
 ## Other rules
 - With no chains, steps that are equally good to run next stay in the order that they were given.

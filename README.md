@@ -80,7 +80,7 @@ Done steps are left out, and their amounts are ignored, since your space already
 | `floor` | An amount below which no order that keeps the chains can run |
 | `verdict` | `:fits(spare, levels)` if the space is at least the reserve, with the level after each step, starting from the space. `:cannot_fit(to_free)` if it's below the floor. Otherwise `:not_known(to_free)`. Freeing `to_free` lets this plan's order run |
 
-The plan and the floor don't depend on the space. Where `plan` knows that its reserve is the smallest, that's the floor. Otherwise the floor is what the steps would need if each waited only for the step just before it in the first chain that still gives it one (src/floor.stet), so it helps to list the chains that matter most first.
+The plan and the floor don't depend on the space. If the chains of the steps that are left don't join, not counting any last step, the floor is the smallest reserve and the plan reaches it, so the verdict is never `:not_known`. That holds at any size, however the chains are listed, and a link that the others imply isn't a join (src/joins.stet). The floor is also `plan`'s reserve wherever `plan` knows that it's the smallest. Otherwise the floor is what the steps would need if each waited only for the step just before it in the first chain that still gives it one (src/floor.stet), so it helps to list the chains that matter most first.
 
 Repeated names, unknown names and cycles are refused as by `plan`, even among done steps. Amounts are `:too_large` if `plan` would refuse the steps that are left, or if they fit and a level from your space is too large for an Int.
 
@@ -144,6 +144,7 @@ Of `assess`:
 - If you free just what you're told to, it fits, with none spare.
 - Whatever the verdict, each step that's left is in the order exactly once, each chain keeps its order, and the plan's reserve, levels and tightest step are right.
 - It fits if your space is at least the reserve, can't fit if it's below the floor, and is otherwise not known. The plan says that it's the smallest exactly when its reserve equals the floor.
+- If the chains of the steps that are left don't join, not counting any last step, the floor equals the reserve, and the verdict is never `:not_known`.
 - The plan and the floor don't depend on the space.
 - The order is the one that `plan` gives for what's left, or else needs less. If `plan` says that its reserve is the smallest, that's the floor. †
 - A repeated name, an unknown name, a cycle or a step that's done too soon is always refused, and the names in such a problem are at fault.
@@ -163,7 +164,7 @@ To follow the proof that the reserve is the smallest, read src/pool.stet (one fu
 **Where the proofs stop.**
 - Some rules compare your call with another, for what's left or without the last step. The proofs give that call the same steps and links, but don't say that its chains are listed as yours are, which can matter. So it's only tested that a call of your own agrees.
 - They don't say how near the smallest the reserve is, if the chains of more than 20 steps join. Asking again partway through can then even turn `:fits` into `:not_known`, unless you list the steps in the earlier plan's order.
-- They don't say how high the floor is, unless `plan` knows that its reserve is the smallest. With more than 20 steps it can be far too low even if nothing joins, as with the chains [a, c] and [a, b, c].
+- They don't say how high the floor is, if chains join and `plan` doesn't know that its reserve is the smallest. It can then be far too low.
 - They don't say which fault is reported if there are several.
 - They assume that memory doesn't run out, and rely on the claims of Stet's standard library and its `random`, some of which are assumed there.
 
@@ -177,8 +178,8 @@ To follow the proof that the reserve is the smallest, read src/pool.stet (one fu
 - That a program which uses the package can be released, without having to prove any of these claims again. test/caller.sh releases and runs this page's examples, and a program that makes every call. One whose own claims rest on these does prove them again, which takes about two minutes, and slow/claims.sh releases such a program.
 - The wording of each problem.
 - That 20 steps take under a second, and that chains that don't join aren't searched. test/small.stet times both.
-- That large inputs don't take quadratic time. test/large.stet plans 200,000 steps with chains of ten shapes, and each plan has a limit that's scaled to the machine.
+- That large inputs don't take quadratic time. test/large.stet plans 200,000 steps with chains of twelve shapes, and each plan has a limit that's scaled to the machine.
 
-The tests also check the proved rules by other means, in case a claim says the wrong thing. They compare the reserve with an exhaustive search, for 16,000 random cases of up to eight steps, 48 of up to 20 whose chains may join, and 300 of up to 60 whose chains don't. test/large.stet checks the order, levels, reserve and tightest step of each of its plans, and compares the reserve with a second algorithm's unless the chains join.
+The tests also check the proved rules by other means, in case a claim says the wrong thing. They compare the reserve with an exhaustive search, for 16,000 random cases of up to eight steps, 48 of up to 20 whose chains may join, and 300 of up to 60 whose chains don't. test/large.stet checks the order, levels, reserve and tightest step of each of its plans, and compares the reserve with a second algorithm's if no step has two different steps just before it.
 
 `plan` is never worse than the order given, or than the quick order, because it compares their reserves as it runs, and `assess` is never worse than `plan` for the same reason. The exception for a last step is also found by trying the order. No other rule rests on a check of the answer at run time.

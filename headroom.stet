@@ -354,6 +354,8 @@ pub fn assess(
     plan_is_only_bettered(left.steps, left.chains)
   }
 
+  prove left.steps == others
+  proof progress.chains_join_alike(others, left.chains, chains)
   found = outlook_for(left)
   answer = Verdict.of(found.plan, found.floor, space)
   Assessment { plan: found.plan, floor: found.floor, verdict: answer }

@@ -151,6 +151,7 @@ pub fn outlook(others: [Step], chains: [List<Text>], last: Step) -> Outlook fail
     Outlook.of(others, chains) returns before and is_floor(before.floor, others, chains, none)
   }
 
+  claim if succeeds and not chains_join(others, chains) { result.plan.is_known_smallest }
   claim if is_valid and fails { plan(others, chains, last) fails :too_large }
   claim if plan(others, chains, last) returns planned {
     succeeds and result.plan.reserve <= planned.reserve
@@ -175,6 +176,17 @@ pub fn outlook(others: [Step], chains: [List<Text>], last: Step) -> Outlook fail
       prove is_enough(quick.order, planned.reserve)
       prove is_enough(before.plan.order, planned.reserve)
     }
+  }
+
+  spec front = whole.order[..others.size]
+  prove whole.order == front + [last]
+  proof adds_its_need(front, others, last)
+  proof if not chains_join(others, chains) {
+    prove ordering.quick(others, chains) returns quick
+      and needs_least(quick.order, others, chains, none)
+      and (front == before.plan.order or front == quick.order)
+    prove is_enough(front, before.floor)
+    prove is_enough(front, max(before.floor, needed_for(last, others)))
   }
 
   least = Int(max(i128(before.floor), reserve_for(last, others)))

@@ -139,7 +139,47 @@ pub proof fn branches_are_seen(steps: [Step], chains: [List<Text>], links: Links
   claim joins.only_branch(links) == chains_only_branch(steps, chains)
 }
 
-pub proof fn chains_never_join(steps: [Step], chains: [List<Text>], links: Links) {
+pub proof fn joins_are_seen(steps: [Step], chains: [List<Text>], links: Links) {
+  require links.matches(steps, chains), steps.all_distinct(step => step.name)
+  claim never_join(links) == not chains_join(steps, chains)
+
+  if never_join(links) { chains_never_join(steps, chains, links) }
+  if not chains_join(steps, chains) {
+    prove every step in 0..steps.size {
+      every a in links.before[step] {
+        every b in links.before[step] { joins.are_in_line(a, b, links) }
+      }
+    } by {
+      prove share_a_follower(steps, chains, steps[a].name, steps[b].name)
+      may_be_overtaken(a, b, steps, chains, links)
+      may_be_overtaken(b, a, steps, chains, links)
+    }
+  }
+}
+
+proof fn may_be_overtaken(
+  earlier: Size,
+  later: Size,
+  steps: [Step],
+  chains: [List<Text>],
+  links: Links,
+) {
+  require links.matches(steps, chains), earlier < steps.size, later < steps.size
+  claim if earlier != later and not always_precedes(earlier, later, links) {
+    can_run_before(steps, chains, steps[later].name, steps[earlier].name)
+  }
+
+  prove every order: List<Size> {
+    if earlier != later and is_complete(order, links) and not precedes(order, earlier, later) {
+      can_run_before(steps, chains, steps[later].name, steps[earlier].name)
+    }
+  } by {
+    prove order.has(earlier) and order.has(later)
+    schedule_is_an_order(order, later, earlier, steps, chains, links)
+  }
+}
+
+proof fn chains_never_join(steps: [Step], chains: [List<Text>], links: Links) {
   require links.matches(steps, chains), steps.all_distinct(step => step.name), never_join(links)
   claim not chains_join(steps, chains)
 

@@ -35,7 +35,10 @@ pub fn choose(steps: [Step], chains: [List<Text>]) -> Choice fails Problem {
     result.links.matches(steps, chains) and is_complete(result.numbers, result.links)
   }
 
-  claim if succeeds and result.is_known_smallest { needs_least(result.order, steps, chains, none) }
+  claim if succeeds and (result.is_known_smallest or not chains_join(steps, chains)) {
+    needs_least(result.order, steps, chains, none)
+  }
+
   claim if succeeds and chains_only_branch(steps, chains) { result.is_known_smallest }
   claim if succeeds and steps.size <= 20 and not result.is_known_smallest {
     not best_orders_fit(steps, chains, none)
@@ -66,7 +69,7 @@ pub fn choose(steps: [Step], chains: [List<Text>]) -> Choice fails Problem {
   }
 
   if not joins.exist(links, numbers) {
-    proof naming.chains_never_join(steps, chains, links)
+    proof naming.joins_are_seen(steps, chains, links)
     return Choice { order, is_known_smallest: true, numbers, links }
   }
 

@@ -2,7 +2,8 @@
 
 import ./floor
 import ./improve
-import ./links { Links, keeps_chains, names_are_valid }
+import ./joins
+import ./links { Links, chains_join, keeps_chains, names_are_valid }
 import ./naming
 import ./ordering
 import ./problem { Problem }
@@ -41,13 +42,17 @@ pub fn Outlook.of(steps: [Step], chains: [List<Text>]) -> Outlook fails Problem 
     if succeeds and choice.is_known_smallest { result.plan.is_known_smallest }
   }
 
+  claim if succeeds and not chains_join(steps, chains) { result.plan.is_known_smallest }
   claim if succeeds or fails :too_large { ordering.choose(steps, chains) succeeds }
   claim never panics
   claim terminates
 
   choice = ordering.choose(steps, chains)
   var plan = report.measure(choice.order)
-  least = if choice.is_known_smallest {
+
+  // The quick order is the best unless chains join, which `choose` only works out for a few steps.
+  proof naming.joins_are_seen(steps, chains, choice.links)
+  least = if choice.is_known_smallest or not joins.exist(choice.links, choice.numbers) {
     plan.reserve
   } else {
     bound = floor.of(steps, choice.links)

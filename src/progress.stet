@@ -4,8 +4,8 @@
 import ./block { Rank }
 import ./cycle
 import ./links {
-  Links, any_links, has_link, has_name, is_cycle, is_repeated, is_unknown, keeps_chains,
-  names_are_valid,
+  Links, any_links, chains_join, has_link, has_name, is_cycle, is_repeated, is_unknown,
+  keeps_chains, names_are_valid,
 }
 import ./naming
 import ./problem { Problem }
@@ -291,6 +291,21 @@ pub proof fn chains_are_kept_alike(
     if is_permutation(order, steps_left(steps, done)) {
       keeps_chains(order, rests) == keeps_chains(order, chains)
     }
+  }
+}
+
+// Whether some steps join only depends on the links between them.
+pub proof fn chains_join_alike(steps: [Step], rests: [List<Text>], chains: [List<Text>]) {
+  require every a in steps {
+    every b in steps {
+      any_links(rests, a.name, b.name) == any_links(chains, a.name, b.name)
+    }
+  }
+
+  claim chains_join(steps, rests) == chains_join(steps, chains)
+
+  prove every order: List<Step> {
+    if is_permutation(order, steps) { keeps_chains(order, rests) == keeps_chains(order, chains) }
   }
 }
 

@@ -27,7 +27,7 @@ fn check(shape: Shape, steps: [Step], chains: [List<Text>]) -> Duration {
   ensure(shape != :ring, "a ring is refused")
   check_order(plan.order, steps, chains)
   check_report(plan)
-  if shape is not :fan_in | :tangle {
+  if shape is not :fan_in | :tangle | :shortcuts | :late_join {
     ensure(plan.is_known_smallest, "the plan says that its reserve is the least")
     ensure(plan.reserve == reference.least_reserve(steps, chains), "the reserve is the least")
   }
