@@ -26,6 +26,7 @@ If I name a last step, then wherever a rule compares a plan with other orders, o
 17. If I name none, my plan, floor and verdict are just what they'd be if no step could be named.
 18. A program that uses any of the package's calls, as README.md shows them, can be released.
 19. If the chains of the steps that are left don't join, not counting any last step, and my amounts stay inside an Int, the floor is the smallest reserve, so the verdict is never *not known*.
+20. If it fits, and I run the first steps of that order, and ask again with the level that I was told to expect, it still fits, unless a level is too large for an Int. I have to list the done steps, and then the rest in the last order that I was given.
 
 ## Other rules
 - With no chains, steps that are equally good to run next stay in the order that they were given.

@@ -12,9 +12,10 @@ import ./src/ordering { best_orders_fit, needs_least }
 import ./src/outlook { Outlook, is_floor }
 import ./src/problem
 import ./src/progress {
-  are_known, can_be_last, is_known, is_real_progress, is_too_soon, steps_left,
+  are_known, can_be_last, has_an_order, is_known, is_real_progress, is_too_soon, steps_left,
 }
 import ./src/report
+import ./src/resuming
 import ./src/stock {
   fits_in_ints, is_enough, keeps_ties, levels_fit, puts_helpful_first, runs_last,
 }
@@ -267,6 +268,15 @@ pub fn assess(
     result.floor == result.plan.reserve and result.verdict is not :not_known(_)
   }
 
+  // If the steps that are left can run in my space as I've listed them, I'm told that it fits.
+  claim if succeeds
+      and keeps_chains(to_run, chains)
+      and runs_last(to_run, last)
+      and fits_in_ints(to_run)
+      and is_enough(to_run, space) {
+    result.verdict is :fits(_, _)
+  }
+
   // The verdict and its amounts follow from the reserve, the floor and the space.
   claim if succeeds { result.verdict.is_right(result.plan, result.floor, space) }
 
@@ -332,7 +342,7 @@ pub fn assess(
       or ((done.has(name) or name == last) and not has_name(steps, name))
   }
 
-  claim if fails :cycle(names) { is_cycle(names, chains) }
+  claim if fails :cycle(names) { is_cycle(names, chains) and not has_an_order(steps, chains) }
   claim if fails :done_too_soon(name, waits_for) {
     if last is some(given) and done.has(given) and to_run.first() is some(first) {
       name == given and waits_for == first.name
@@ -391,6 +401,52 @@ pub proof fn freeing_is_enough(
     prove progress.left_after(steps, chains, done, last) returns left
       and outlook_for(left) returns found
       and found.plan == first.plan
+  }
+}
+
+// If it fits, and I run the first `count` steps of that order, it still fits in the level that I
+// was told to expect, so long as I list the rest in that order. Only a level that's too large for
+// an Int can get that second call refused.
+pub proof fn going_on_fits(
+  steps: [Step],
+  chains: [List<Text>],
+  space: Space,
+  done: [Text],
+  last: Str?,
+  count: Size,
+  relisted: [Step],
+  now_done: [Text],
+  level: Space,
+) {
+  require is_permutation(relisted, steps), are_known(now_done, steps)
+  claim if assess(steps, chains, space, done, last) returns first
+      and first.verdict is :fits(_, levels)
+      and 0 < count <= levels.size
+      and level == levels[count - 1]
+      and steps_left(relisted, now_done) == first.plan.order[count..] {
+    if assess(relisted, chains, level, now_done, last) returns second {
+      second.verdict is :fits(_, _)
+    } else {
+      assess(relisted, chains, level, now_done, last) fails :too_large
+    }
+  }
+
+  if assess(steps, chains, space, done, last) returns first
+      and first.verdict is :fits(_, levels)
+      and 0 < count <= levels.size
+      and level == levels[count - 1]
+      and steps_left(relisted, now_done) == first.plan.order[count..] {
+    spec order = first.plan.order
+    prove levels_fit(order, space)
+    resuming.rest_still_runs(order, count, space, level)
+    resuming.listing_is_ignored(steps, relisted, chains)
+    prove keeps_chains(order[count..], chains) and runs_last(order[count..], last)
+    prove are_known(now_done, relisted) and is_known(last, relisted)
+    if assess(relisted, chains, level, now_done, last) fails :done_too_soon(name, waits_for) {
+      resuming.none_ran_too_soon(
+        name, waits_for, order, count, steps, chains, done, relisted, now_done,
+      )
+    }
   }
 }
 

@@ -152,6 +152,15 @@ pub fn outlook(others: [Step], chains: [List<Text>], last: Step) -> Outlook fail
   }
 
   claim if succeeds and not chains_join(others, chains) { result.plan.is_known_smallest }
+  claim every reserve: Int {
+    if succeeds
+        and keeps_chains(others, chains)
+        and fits_in_ints(others + [last])
+        and is_enough(others + [last], reserve) {
+      result.plan.reserve <= reserve
+    }
+  }
+
   claim if is_valid and fails { plan(others, chains, last) fails :too_large }
   claim if plan(others, chains, last) returns planned {
     succeeds and result.plan.reserve <= planned.reserve
@@ -181,14 +190,24 @@ pub fn outlook(others: [Step], chains: [List<Text>], last: Step) -> Outlook fail
   spec front = whole.order[..others.size]
   prove whole.order == front + [last]
   proof adds_its_need(front, others, last)
-  proof if not chains_join(others, chains) {
-    prove ordering.quick(others, chains) returns quick
-      and needs_least(quick.order, others, chains, none)
-      and (front == before.plan.order or front == quick.order)
-    prove is_enough(front, before.floor)
-    prove is_enough(front, max(before.floor, needed_for(last, others)))
+  proof adds_its_need(others, others, last)
+  prove ordering.quick(others, chains) returns _
+  proof if ordering.quick(others, chains) returns quick {
+    prove front == before.plan.order or front == quick.order
+    prove every reserve: Int {
+      if is_enough(quick.order, reserve) { is_enough(front, reserve) }
+    }
+
+    if not chains_join(others, chains) {
+      prove needs_least(quick.order, others, chains, none)
+      prove is_enough(before.plan.order, before.floor)
+      prove is_enough(quick.order, before.floor)
+      prove is_enough(front, before.floor)
+      prove is_enough(front, max(before.floor, needed_for(last, others)))
+    }
   }
 
+  prove before.floor <= whole.reserve
   least = Int(max(i128(before.floor), reserve_for(last, others)))
   whole.is_known_smallest = whole.reserve == least
   Outlook { plan: whole, floor: least }

@@ -43,6 +43,14 @@ pub fn Outlook.of(steps: [Step], chains: [List<Text>]) -> Outlook fails Problem 
   }
 
   claim if succeeds and not chains_join(steps, chains) { result.plan.is_known_smallest }
+  claim every reserve: Int {
+    if ordering.quick(steps, chains) returns quick
+        and succeeds
+        and is_enough(quick.order, reserve) {
+      is_enough(result.plan.order, reserve)
+    }
+  }
+
   claim if succeeds or fails :too_large { ordering.choose(steps, chains) succeeds }
   claim never panics
   claim terminates
