@@ -72,7 +72,36 @@ match found.verdict {
 no order fits, so free 20
 ```
 
-Done steps are left out, and their amounts are ignored, since your space already shows them. A name that's given twice counts once. It returns an `Assessment`:
+Done steps are left out, and their amounts are ignored, since your space already shows them. A name that's given twice counts once.
+
+**To ask again partway through, list the done steps, and then the rest in the last order that you were given.** If it fitted, and you have the level that you were told to expect, it then still fits, unless it's refused for a level that's too large for an Int. The new order may differ, so follow the latest.
+
+```stet
+chains: List<List<Text>> = [["install", "remove old version"]]
+var listed = copy steps[..], done = List<Text>(), space: headroom.Space = 600
+while done.size < listed.size {
+  found = headroom.assess(listed, chains, space, done)
+  :fits(_, levels) = found.verdict else break
+
+  // List the done steps, and then the rest in the order that was just given.
+  listed.truncate(done.size)
+  listed.extend(found.plan.order)
+
+  next = found.plan.order[0]
+  Console.print("{next.name} fits in {space}")  // Run it here.
+  done.push(next.name)
+  space = levels[0]
+}
+```
+```text
+install fits in 600
+remove old version fits in 300
+rebuild index fits in 1300
+```
+
+A call can't know which order you were given before. So if you list the steps another way, and more than 20 are left whose chains join, it may not find so good an order again. `:fits` can then turn into `:not_known`, which tells you to free space that the earlier order doesn't need. In tests/resuming.tests, an upgrade that could go on in 54 is told to free 32 more.
+
+`assess` returns an `Assessment`:
 
 | Field | What it is |
 |-|-|
@@ -142,6 +171,7 @@ Of `assess`:
 - If you're told that it fits, and you run the plan's order from your space, you never run short. The spare amount and the levels are right.
 - If you're told that it can't fit, no order that keeps your chains runs in your space. None runs below the floor.
 - If you free just what you're told to, it fits, with none spare.
+- If it fits, and you run the first steps of that order, and ask again with the rest listed in that order and the level that you were told to expect, it still fits. That call can only be refused as `:too_large`.
 - Whatever the verdict, each step that's left is in the order exactly once, each chain keeps its order, and the plan's reserve, levels and tightest step are right.
 - It fits if your space is at least the reserve, can't fit if it's below the floor, and is otherwise not known. The plan says that it's the smallest exactly when its reserve equals the floor.
 - If the chains of the steps that are left don't join, not counting any last step, the floor equals the reserve, and the verdict is never `:not_known`.
@@ -159,11 +189,11 @@ And if you name a last step:
 - The plan says that it's the smallest exactly if the last step has nothing to spare, or if the others keep the order that they'd get without it, and that plan would say so.
 - A chain that goes on after it is always refused, and so is a last step that's done while others aren't. Each of those problems names the last step, and the step that follows it or the first that isn't done.
 
-To follow the proof that the reserve is the smallest, read src/pool.stet (one fusion does no harm), src/forest.stet (what all the fusing leaves) and src/least.stet (so the best step can always go next). For the search, read src/proofs/search.stet, and for a last step, src/proofs/ending.stet.
+To follow the proof that the reserve is the smallest, read src/pool.stet (one fusion does no harm), src/forest.stet (what all the fusing leaves) and src/least.stet (so the best step can always go next). For the search, read src/proofs/search.stet, and for a last step, src/proofs/ending.stet. Asking again is in src/resuming.stet.
 
 **Where the proofs stop.**
 - Some rules compare your call with another, for what's left or without the last step. The proofs give that call the same steps and links, but don't say that its chains are listed as yours are, which can matter. So it's only tested that a call of your own agrees.
-- They don't say how near the smallest the reserve is, if the chains of more than 20 steps join. Asking again partway through can then even turn `:fits` into `:not_known`, unless you list the steps in the earlier plan's order.
+- They don't say how near the smallest the reserve is, if the chains of more than 20 steps join.
 - They don't say how high the floor is, if chains join and `plan` doesn't know that its reserve is the smallest. It can then be far too low.
 - They don't say which fault is reported if there are several.
 - They assume that memory doesn't run out, and rely on the claims of Stet's standard library and its `random`, some of which are assumed there.

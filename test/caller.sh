@@ -46,6 +46,10 @@ expect_released "$(readme_block text 1)"
 readme_block stet 2 | with_steps > src/main.stet
 expect_released 'no order fits, so free 20'
 
+# The third asks again after each step.
+readme_block stet 3 | with_steps > src/main.stet
+expect_released "$(readme_block text 3)"
+
 # This makes every call, with a last step.
 with_steps > src/main.stet << 'END'
 chains: List<List<Text>> = [["install", "remove old version"]]
