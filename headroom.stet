@@ -268,6 +268,9 @@ pub fn assess(
     result.floor == result.plan.reserve and result.verdict is not :not_known(_)
   }
 
+  // They never join unless my whole chains do.
+  claim if succeeds and not chains_join(steps, chains) { not chains_join(others, chains) }
+
   // If the steps that are left can run in my space as I've listed them, I'm told that it fits.
   claim if succeeds
       and keeps_chains(to_run, chains)
@@ -366,6 +369,7 @@ pub fn assess(
 
   prove left.steps == others
   proof progress.chains_join_alike(others, left.chains, chains)
+  proof resuming.no_join_appears(steps, chains, done)
   found = outlook_for(left)
   answer = Verdict.of(found.plan, found.floor, space)
   Assessment { plan: found.plan, floor: found.floor, verdict: answer }
