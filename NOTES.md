@@ -1,9 +1,5 @@
 # Notes
 
-## Open questions
-- The request for a last step doesn't say what happens if a chain has another step after it. No order can keep both that chain (rule 4) and the last step (rule 16), so it's refused, even if those steps are done. The problem is a new one, `:cannot_be_last`, since the chains themselves have no cycle. Is that right?
-- A last step can raise the reserve so far that the order which a search found for the others has a level too large for an Int, while their quick order doesn't. Keeping the searched order, as the request asks, would get the plan refused, which rule 8 forbids. So just then the others run in the quick order, and the plan only says that it's the smallest if the last step has nothing to spare (rule 6). Is that right?
-
 ## Rules that always hold
 If I name a last step, then wherever a rule compares a plan with other orders, only those that end with that step count. The quick order is then that of the other steps, followed by the last.
 
@@ -33,6 +29,7 @@ If I name a last step, then wherever a rule compares a plan with other orders, o
 - A plan of at most 20 steps takes under a second.
 - `assess` takes under two seconds for up to 1,000 steps with a few links each, and for more, at most two seconds more than three calls of `plan`.
 - If an input to `assess` has several faults, a bad name is reported first, then a cycle, then a last step that was done too soon, then any other that was, then a chain that goes on after the last step.
+- The limits of 20 and 10,000 steps count every step that's left besides any last one, however few are linked.
 - An unknown name has the same message wherever it was given: `no step is named "reboot"`.
 - Names are compared byte for byte, and any text is a name.
 - A chain with one step, or none, holds nothing back, and a chain may be given twice.

@@ -8,12 +8,7 @@
 - The limits of 20 and 10,000 steps were tried from both sides, with and without a last step, and so was the fall back on the quick order near the largest Int.
 - Fan-ins, layers, long overlapping chains and ties were timed at up to 10,000 steps, and simpler shapes at a million. `assess` kept to the times in NOTES.md. Upgrades of up to 2,500 packages with a known best reserve all got it.
 
-### For the owner to decide
-No rule forbids these, and none makes a user run short, but each can hold up an upgrade that would fit. Steps are written as (need, change).
-
-1. **An upgrade that fits can stop fitting when I ask again partway through.** For i from 0 to 11, take downloads d*i* (s, -s) with s = 1 + 12i % 100, followed by cleanups c*i* (0, 1 + 16i % 100). For each i in turn, give the chains [d*i*, c*i*], [d*i+1*, c*i*] and [d*i+2*, c*i*], counting round from d11 to d0. With space 75 it fits, and d10 runs first and leaves 54. With d10 done and space 54, the verdict is `:not_known(32)`, though the rest of the first order runs in 54. This happened to 10 of 240 random upgrades with many joins. Listing the steps in the first plan's order avoids it (rule 9). Should callers be told to do that, or should `assess` see to it?
-2. **One more step can multiply the reserve.** Take index (900, -50), a (10, -10), b (10, -10) and cleanup (0, +1000), with the chains [a, cleanup] and [b, cleanup], and add steps (0, 0) that are in no chain. `plan` needs 20 for 20 steps, and 900 for 21. `assess` needs 20 for 10,000 steps, but for 10,001 and space 20 it says `:not_known(880)`. README.md gives both limits. Are they acceptable when so few steps are linked?
-3. **A link that the others imply can lose a *can't fit*.** Take a (10, -10), b (500, -500), c (0, +1000), index (900, -50) and 17 steps (0, 0), with space 100. With the chains [a, b, c] and [a, c], the floor is 510 and it can't fit. With [a, c] listed first, the floor is 10 and the verdict is `:not_known(410)`, though nothing joins and 510 is the smallest. README.md says that the chains' order matters to the floor. Should it here?
+It left three questions for the owner. The limits of 20 and 10,000 steps stand, and the other two became rules 19 and 20 in NOTES.md.
 
 ## 2027-01-08, at 55f301e
 **One bug was found.** No answer was wrong, but callers can't ship.
@@ -34,5 +29,4 @@ No rule forbids these, and none makes a user run short, but each can hold up an 
 - 420 shuffled upgrades with many joins were built from an order that fits. `assess` said that all of up to 1,000 steps fit, and 8 of 10 with 10,000 steps. The other two were `:not_known`.
 - Long and similar names, dense or repeated links and large cycles weren't slow. The slowest of 300 shapes chosen to slow the search took 0.6 s, where README.md reports 0.2 s and NOTES.md allows two.
 
-### For the owner to decide
-1. **The largest space can be refused.** For the ticket's five steps and their chain, `assess` with a space of `Int.max_value()` fails with `:too_large`, as README.md says that it will. A caller who passes that for "no limit" gets an error, and not *fits*. Is that acceptable?
+The bug has since been fixed (rule 18 in NOTES.md). The owner also settled the review's one question: a space is refused if a level from it doesn't fit in an Int.
