@@ -206,6 +206,8 @@ pub fn plan(steps: [Step], chains: [List<Text>] = [], last: Str? = none) -> Plan
   if last is not none {
     left = progress.left_after(steps, chains, [], last)
     step = left.last else panic("no step is done")
+
+    // With none done, every step is left. The proofs are much slower without this.
     prove steps_left(steps, []) == steps
     proof ending.carries_over(steps, chains, left.steps, left.chains, step)
     return ending.plan(left.steps, left.chains, step)

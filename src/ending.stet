@@ -175,9 +175,6 @@ pub fn outlook(others: [Step], chains: [List<Text>], last: Step) -> Outlook fail
   proof if plan(others, chains, last) returns planned
       and ordering.choose(others, chains) returns choice
       and ordering.quick(others, chains) returns quick {
-    adds_its_need(before.plan.order, others, last)
-    adds_its_need(quick.order, others, last)
-
     // `assess` only searches further where `plan` had the quick order.
     if before.plan.order != choice.order {
       prove choice.order == quick.order
@@ -194,20 +191,18 @@ pub fn outlook(others: [Step], chains: [List<Text>], last: Step) -> Outlook fail
   prove ordering.quick(others, chains) returns _
   proof if ordering.quick(others, chains) returns quick {
     prove front == before.plan.order or front == quick.order
+
+    // Either way it needs no more than the quick order, which is the best unless chains join.
     prove every reserve: Int {
       if is_enough(quick.order, reserve) { is_enough(front, reserve) }
     }
 
     if not chains_join(others, chains) {
-      prove needs_least(quick.order, others, chains, none)
-      prove is_enough(before.plan.order, before.floor)
-      prove is_enough(quick.order, before.floor)
       prove is_enough(front, before.floor)
       prove is_enough(front, max(before.floor, needed_for(last, others)))
     }
   }
 
-  prove before.floor <= whole.reserve
   least = Int(max(i128(before.floor), reserve_for(last, others)))
   whole.is_known_smallest = whole.reserve == least
   Outlook { plan: whole, floor: least }

@@ -102,6 +102,8 @@ proof fn can_go_first(step: Size, other: Size, start: [Size], order: [Size], lin
   rest_can_follow(start, order, order.size, links)
   prove is_complete(whole, links)
   pigeonhole_in_range(whole, each => each, 0, links.before.size)
+
+  // So here's an order that has them the other way round.
   prove not precedes(whole, other, step)
 }
 

@@ -178,9 +178,6 @@ proof fn take_a_step(
   spec next_marks = ready(numbers[..at + 1], owners)
   spec other_marks = marks.with_item_at(step, false)
   spec held_marks = owners.map(owner => owner == step)
-  prove every later in 0..steps.size {
-    if held_marks[later] { not numbers[..at + 1].has(later) }
-  }
 
   forest.gathers_one_more(piles, other_marks, marks, step)
   forest.gathers_both(piles, other_marks, held_marks, next_marks)

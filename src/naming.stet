@@ -151,6 +151,8 @@ pub proof fn joins_are_seen(steps: [Step], chains: [List<Text>], links: Links) {
       }
     } by {
       prove share_a_follower(steps, chains, steps[a].name, steps[b].name)
+
+      // If neither always came first, each could, and that's a join.
       may_be_overtaken(a, b, steps, chains, links)
       may_be_overtaken(b, a, steps, chains, links)
     }

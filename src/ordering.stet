@@ -140,7 +140,6 @@ pub fn quick(steps: [Step], chains: [List<Text>]) -> Quick fails Problem {
 
   order = numbers.map(number => steps[number])
   proof naming.has_every_step(order, numbers, steps)
-  proof naming.chains_are_kept(order, numbers, steps, chains, links)
   proof if chains.is_empty() {
     naming.no_chains_make_no_links(steps, chains, links)
     naming.free_steps_go_by_rank(order, numbers, steps, links, ranks)

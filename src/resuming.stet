@@ -13,12 +13,9 @@ pub proof fn rest_still_runs(order: [Step], count: Int, space: Int, level: Int) 
 
   prove every at in 0..=order.size - count {
     level_after(order[count..][..at], level) == level_after(order[..count + at], space)
-  } by {
-    prove order[..count + at] == order[..count] + order[count..][..at]
   }
 
   prove 0 <= level <= Int.max_value()
-  prove is_enough(order[count..], level) and levels_fit(order[count..], level)
 }
 
 // Listing the steps another way brings in no fault.
@@ -28,8 +25,6 @@ pub proof fn listing_is_ignored(steps: [Step], relisted: [Step], chains: [List<T
     has_an_order(steps, chains)
   claim names_are_valid(relisted, chains) and has_an_order(relisted, chains)
   claim every name: Text { has_name(relisted, name) == has_name(steps, name) }
-
-  permutation_distinct(relisted, steps, step => step.name)
 }
 
 // Nor does running the start of an order that keeps the chains.
@@ -51,11 +46,7 @@ pub proof fn none_ran_too_soon(
   claim not is_too_soon(name, waits_for, chains, now_done)
 
   if is_too_soon(name, waits_for, chains, now_done) {
-    prove has_name(steps, name) and has_name(relisted, waits_for)
     prove has_name(order[count..], waits_for) and not has_name(order[count..], name)
-    prove not done.has(waits_for)
-    prove not done.has(name)
-    prove has_name(order, name)
   }
 }
 
@@ -111,8 +102,6 @@ proof fn follows_done(
 
   claim is_permutation(ran + rest, steps) and keeps_chains(ran + rest, chains)
 
-  permutation_filter(whole, steps, step => not done.has(step.name))
-  prove is_permutation(ran + steps_left(whole, done), whole)
   prove keeps_chains(ran, chains)
   prove every step in rest { not done.has(step.name) }
 }

@@ -56,7 +56,6 @@ internal fn Trees.is_on_line(self, other: Size, step: Size) -> Bool {
   depth = @places[other].depth
   var at = step
   while @places[at].depth > depth {
-    invariant at < @places.size and @lines[step].has(at)
     invariant @lines[step].has(other) == @lines[at].has(other)
     decreases @places[at].depth
 

@@ -127,7 +127,6 @@ proof fn least_carries_back(
     adds_its_need(front, others, last)
     spec start = max(reserve, needed_for(last, others))
     prove is_enough(order, start)
-    prove start == reserve
   }
 }
 
