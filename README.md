@@ -174,7 +174,7 @@ Of `assess`:
 - If it fits, and you run the first steps of that order, and ask again with the rest listed in that order and the level that you were told to expect, it still fits. That call can only be refused as `:too_large`.
 - Whatever the verdict, each step that's left is in the order exactly once, each chain keeps its order, and the plan's reserve, levels and tightest step are right.
 - It fits if your space is at least the reserve, can't fit if it's below the floor, and is otherwise not known. The plan says that it's the smallest exactly when its reserve equals the floor.
-- If the chains of the steps that are left don't join, not counting any last step, the floor equals the reserve, and the verdict is never `:not_known`. They don't if your whole chains don't.
+- If the chains of the steps that are left don't join, not counting any last step, the floor equals the reserve, and the verdict is never `:not_known`. Leaving out done steps, or the last, never makes chains join.
 - The plan and the floor don't depend on the space.
 - The order is the one that `plan` gives for what's left, or else needs less. If `plan` says that its reserve is the smallest, that's the floor. †
 - A repeated name, an unknown name, a cycle or a step that's done too soon is always refused, and the names in such a problem are at fault.
