@@ -54,6 +54,13 @@ test "a step that's done too soon, an unknown one and a cycle among done ones ar
   ]) fails :cycle(["download", "install"])
 }
 
+test "a repeated name is reported first, then an unknown one in a chain, and then a done one" {
+  steps = ["a", "b", "b", "a"].map(name => step(name, 1, 0))
+  expect assess(steps, [["a", "x"]], 0, ["y"], "z") fails :duplicate_name("b")
+  expect assess(steps[..2], [["a", "x"]], 0, ["y"], "z") fails :unknown_step("x")
+  expect assess(steps[..2], [], 0, ["y"], "z") fails :unknown_step("y")
+}
+
 test "a level from the space may be the largest Int, but no more" {
   most = Int.max_value()
   done: List<Text> = ["download", "install", "index", "logs"]

@@ -28,6 +28,14 @@ test "the name at fault is picked out from among good ones" {
   expect plan(steps, [["a", "b"], ["b", "x", "c"], ["c"]]) fails :unknown_step("x")
 }
 
+test "names that only look alike are different steps" {
+  steps = [step("caf\u{e9}", 5, -5), step("cafe\u{301}", 0, 9)]
+  free = plan(steps)
+  expect free.order == steps.reversed() and free.reserve == 0 and free.levels == [9, 4]
+  chained = plan(steps, [names(steps)])
+  expect chained.reserve == 5 and chained.levels == [0, 9]
+}
+
 test "chains that contradict each other are refused, with the steps at fault" {
   steps = ["a", "b", "c", "d"].map(name => step(name, 1, 1))
   expect plan(steps, [["a", "b", "c", "d"], ["d", "b"]]) fails :cycle(["b", "c", "d"])

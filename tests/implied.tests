@@ -28,6 +28,13 @@ test "so it does with a step done and another last" {
   expect found.plan.reserve == 510 and found.floor == 510 and found.verdict == :cannot_fit(10)
 }
 
+test "with such a link, `plan` only says that its reserve is the smallest for up to 20 steps" {
+  for (idle, is_known) in [(16, true), (17, false)] {
+    found = plan(upgrade(idle), [["a", "c"], ["a", "b", "c"]])
+    expect found.reserve == 510 and found.is_known_smallest == is_known
+  }
+}
+
 test "deep trees with many such links have the floor that they'd have without, however it's all listed" {
   var rng = random.new(1)
   for round in 0..200 {

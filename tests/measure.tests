@@ -1,4 +1,4 @@
-import headroom { Plan, measure }
+import headroom { Need, Plan, measure, plan }
 import ./model { Amounts, expect_accurate, numbered, step }
 
 test "no steps need no reserve" {
@@ -11,8 +11,8 @@ test "the reserve covers a step's need on top of what earlier steps left used" {
 }
 
 test "a step that leaves more used than its need doesn't end below zero" {
-  plan = measure([step("grow", 2, -9)])
-  expect plan.reserve == 9 and plan.levels == [0]
+  found = measure([step("grow", 2, -9)])
+  expect found.reserve == 9 and found.levels == [0]
 }
 
 test "the first of several equally tight steps is the tightest" {
@@ -20,9 +20,18 @@ test "the first of several equally tight steps is the tightest" {
 }
 
 test "there's a tightest step even if no reserve is needed" {
-  plan = measure([step("a", 0, 4), step("b", 1, 0)])
-  expect plan.reserve == 0 and plan.tightest == 0
+  found = measure([step("a", 0, 4), step("b", 1, 0)])
+  expect found.reserve == 0 and found.tightest == 0
 }
+
+test "two steps with one name can be measured, though not planned" {
+  steps = [step("a", 5, -3), step("a", 5, -3)]
+  found = measure(steps)
+  expect found.reserve == 8 and found.levels == [5, 2] and found.tightest == 1
+  expect plan(steps) fails :duplicate_name("a")
+}
+
+test "a need from outside can be checked" { expect Need.of(-1) is none and Need.of(0) == 0 }
 
 test "a reserve or a level may be the largest Int, but no more" {
   most = Int.max_value()
@@ -34,7 +43,7 @@ test "a reserve or a level may be the largest Int, but no more" {
 
 test "a report agrees with running the steps" (amounts: List<Amounts>) {
   order = numbered(amounts)
-  plan = measure(order)
-  expect plan.order == order
-  expect_accurate(plan)
+  found = measure(order)
+  expect found.order == order
+  expect_accurate(found)
 }

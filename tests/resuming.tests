@@ -46,6 +46,18 @@ test "listed as it was at first, it may no longer be known to fit" {
   expect assess(steps, chains, 54, ["d10"]).verdict == :not_known(32)
 }
 
+test "asking again is refused if the new order has a level too large for an Int" {
+  most = Int.max_value()
+  steps = [step("a", 3, 1), step("b", 1, -2), step("c", 0, -1), step("d", 1, 2)]
+  chains: List<List<Text>> = [["a", "d"], ["c", "d"]]
+  first = assess(steps, chains, most - 1)
+  expect first.plan.order == steps and first.verdict is :fits(_, levels) and levels[0] == most
+  expect assess(steps, chains, most, ["a"]) fails :too_large
+
+  again = assess(steps, chains, 10, ["a"])
+  expect names(again.plan.order) == ["c", "d", "b"] and again.verdict == :fits(8, [9, 11, 9])
+}
+
 test "any tangle that just fits goes on fitting, with a last step or without" {
   var rng = random.new(1)
   for round in 0..40 {

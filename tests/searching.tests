@@ -141,3 +141,21 @@ test "a better order isn't used if it has a level too large for an Int" {
   found = assess(given, chains, 300)
   expect found.plan == plan(given, chains) and found.verdict == :not_known(620)
 }
+
+test "10,000 steps are searched, and 10,001 aren't" {
+  searched = assess(padded(downloads()[..4], 10_000), cleanup_waits, 20)
+  expect searched.plan.reserve == 20 and searched.floor == 10 and searched.verdict is :fits(0, _)
+
+  found = assess(padded(downloads()[..4], 10_001), cleanup_waits, 20)
+  expect found.plan.reserve == 900 and found.floor == 10 and found.verdict == :not_known(880)
+}
+
+test "a step that's done or last doesn't count toward the 10,000" {
+  steps = padded(downloads()[..4], 10_001)
+  for found in [
+    assess(steps, cleanup_waits, 20, ["idle 0"]),
+    assess(steps, cleanup_waits, 20, last: "idle 0"),
+  ] {
+    expect found.plan.reserve == 20 and found.floor == 10 and found.verdict is :fits(0, _)
+  }
+}
