@@ -1,17 +1,6 @@
 import headroom { Plan, Space, Step, assess, plan }
 import ./model { names, padded, step }
-
-fn upgrade() -> List<Step> {
-  [
-    step("download", 400, -400),
-    step("install", 500, -300),
-    step("index", 900, -50),
-    step("remove", 0, 1000),
-    step("logs", 100, 250),
-  ]
-}
-
-const in_turn: List<List<Text>> = [["download", "install", "remove"]]
+import ./samples { cleanup_waits, in_turn, upgrade }
 
 test "an upgrade fits with some to spare, and its levels start from the space" {
   found = assess(upgrade(), in_turn, 700)
@@ -77,11 +66,10 @@ test "amounts that are too large only matter in the steps that are left" {
 
 test "between the floor and the reserve, it isn't known" {
   steps = padded([step("a", 10, -10), step("b", 10, -10), step("cleanup", 0, 1000)], 21)
-  chains: List<List<Text>> = [["a", "cleanup"], ["b", "cleanup"]]
-  found = assess(steps, chains, 9)
+  found = assess(steps, cleanup_waits, 9)
   expect found.floor == 10 and found.verdict == :cannot_fit(11) and not found.plan.is_known_smallest
-  expect assess(steps, chains, 10).verdict == :not_known(10)
-  expect assess(steps, chains, 19).verdict == :not_known(1)
+  expect assess(steps, cleanup_waits, 10).verdict == :not_known(10)
+  expect assess(steps, cleanup_waits, 19).verdict == :not_known(1)
 }
 
 test "a plan that reaches the floor says that it's the smallest, even where `plan` can't" {

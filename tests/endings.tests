@@ -2,10 +2,8 @@
 
 import headroom { Plan, Step, assess, plan }
 import ./draws { for_random_steps }
-import ./model { expect_valid, first_short, levels_from, padded, smallest_reserve, with_chains_to }
-
-fn without(gone: [Text], chains: [List<Text>]) -> List<List<Text>> {
-  chains.map(chain => chain.filter(name => not gone.has(name)))
+import ./model {
+  expect_right_verdict, expect_valid, padded, smallest_reserve, with_chains_to, without,
 }
 
 // What the last step needs at the start, to run after all the others' changes.
@@ -38,17 +36,7 @@ fn expect_sound(steps: [Step], count: Size, chains: [List<Text>], done: [Text], 
   expect found.floor <= smallest
   if count <= 21 { expect found.plan.is_known_smallest }
   if found.plan.is_known_smallest { expect found.plan.reserve == smallest }
-
-  match found.verdict {
-    :fits(_, levels) => {
-      expect first_short(found.plan.order, 10) is none
-        and levels == levels_from(10, found.plan.order)
-    }
-    :cannot_fit(to_free) => { expect 10 < smallest and 10 + to_free == found.plan.reserve }
-    :not_known(to_free) => {
-      expect found.floor <= 10 and 10 + to_free == found.plan.reserve
-    }
-  }
+  expect_right_verdict(found, 10)
 }
 
 test "the last step follows the order that the others get alone, wherever an upgrade stopped" {

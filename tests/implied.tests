@@ -5,13 +5,13 @@ import random
 import ./draws { random_steps }
 import ./model { names, padded, step }
 
-fn upgrade(idle: Size) -> List<Step> {
+fn steps_with(idle: Size) -> List<Step> {
   busy = [step("a", 10, -10), step("b", 500, -500), step("c", 0, 1000), step("index", 900, -50)]
   padded(busy, 4 + idle)
 }
 
 test "a link that adds nothing leaves the floor at the reserve, wherever it's listed" {
-  steps = upgrade(each(17, 20_000))
+  steps = steps_with(each(17, 20_000))
   var chains: List<List<Text>> = [["a", "c"], ["a", "b", "c"]]
   if each(false, true) { chains.reverse() }
 
@@ -23,14 +23,14 @@ test "a link that adds nothing leaves the floor at the reserve, wherever it's li
 }
 
 test "so it does with a step done and another last" {
-  steps = upgrade(17) + [step("p", 5, -5), step("restart", 900, 0)]
+  steps = steps_with(17) + [step("p", 5, -5), step("restart", 900, 0)]
   found = assess(steps, [["p", "c"], ["a", "c"], ["p", "a", "b", "c"]], 500, ["p"], "restart")
   expect found.plan.reserve == 510 and found.floor == 510 and found.verdict == :cannot_fit(10)
 }
 
 test "with such a link, `plan` only says that its reserve is the smallest for up to 20 steps" {
   for (idle, is_known) in [(16, true), (17, false)] {
-    found = plan(upgrade(idle), [["a", "c"], ["a", "b", "c"]])
+    found = plan(steps_with(idle), [["a", "c"], ["a", "b", "c"]])
     expect found.reserve == 510 and found.is_known_smallest == is_known
   }
 }

@@ -1,14 +1,9 @@
 import headroom { Step, measure, plan }
 import ./model { expect_valid, names, padded, smallest_reserve, step }
-
-fn downloads() -> List<Step> {
-  [step("index", 900, -50), step("a", 10, -10), step("b", 10, -10), step("cleanup", 0, 1000)]
-}
-
-const cleanup_waits: List<List<Text>> = [["a", "cleanup"], ["b", "cleanup"]]
+import ./samples { cleanup_waits, downloads }
 
 test "two downloads and their cleanup go before an index, however they're listed" {
-  var left = downloads(), steps = List<Step>()
+  var left = downloads(4), steps = List<Step>()
   while not left.is_empty() { steps.push(left.remove(each(0..left.size))) }
 
   found = plan(steps, cleanup_waits)
@@ -54,19 +49,19 @@ test "an upgrade of three packages needs 1600" {
 }
 
 test "20 steps get the smallest reserve" {
-  steps = padded(downloads(), 20)
+  steps = downloads(20)
   found = plan(steps, cleanup_waits)
   expect_valid(found, steps, cleanup_waits)
   expect found.reserve == 20 and found.is_known_smallest
 }
 
 test "21 steps aren't searched, and the plan doesn't say that it's the smallest" {
-  found = plan(padded(downloads(), 21), cleanup_waits)
+  found = plan(downloads(21), cleanup_waits)
   expect found.reserve == 900 and not found.is_known_smallest
 }
 
 test "21 steps are known to need the smallest if no step has two different ones just before it" {
-  steps = padded(downloads(), 21)
+  steps = downloads(21)
   chained = plan(steps, [["a", "b", "cleanup"], ["a", "b", "cleanup"]])
   expect chained.reserve == 20 and chained.is_known_smallest
   free = plan(steps)
@@ -74,7 +69,7 @@ test "21 steps are known to need the smallest if no step has two different ones 
 }
 
 test "measuring never says that an order needs the smallest, even if it does" {
-  found = measure(downloads()[1..] + downloads()[..1])
+  found = measure(downloads(4)[1..] + downloads(4)[..1])
   expect found.reserve == 20 and not found.is_known_smallest
 }
 

@@ -2,28 +2,7 @@
 
 import headroom { Step, assess, plan }
 import ./model { names, padded, step }
-
-fn upgrade() -> List<Step> {
-  [
-    step("download", 400, -400),
-    step("install", 500, -300),
-    step("index", 900, -50),
-    step("remove", 0, 1000),
-    step("logs", 100, 250),
-  ]
-}
-
-const in_turn: List<List<Text>> = [["download", "install", "remove"]]
-
-// There are 21 of these, which is one too many for `plan` to search.
-fn downloads() -> List<Step> {
-  padded(
-    [step("index", 900, -50), step("a", 10, -10), step("b", 10, -10), step("cleanup", 0, 1000)],
-    21,
-  )
-}
-
-const cleanup_waits: List<List<Text>> = [["a", "cleanup"], ["b", "cleanup"]]
+import ./samples { cleanup_waits, downloads, in_turn, upgrade }
 
 test "a helpful step runs last if it's named, though the reserve is then larger" {
   found = plan(upgrade(), in_turn, "logs")
@@ -56,7 +35,7 @@ test "a last step that no step is named for, or that a chain goes on after, is r
 }
 
 test "20 steps before the last are searched" {
-  found = plan(downloads(), cleanup_waits, "idle 3")
+  found = plan(downloads(21), cleanup_waits, "idle 3")
   expect found.reserve == 20 and found.is_known_smallest and found.order[20].name == "idle 3"
 }
 
@@ -67,7 +46,7 @@ test "after 21 steps whose chains join, it's the smallest if the last step has n
     (1829, 900, "index", false),
     (945, 900, "index", false),
   ] {
-    found = plan(downloads() + [step("restart", need, 0)], cleanup_waits, "restart")
+    found = plan(downloads(21) + [step("restart", need, 0)], cleanup_waits, "restart")
     expect found.reserve == reserve and found.is_known_smallest == is_known
     expect found.tightest is some(at) and found.order[at].name == tightest
   }
@@ -129,7 +108,7 @@ test "an unknown name has one message, wherever it was given" {
 }
 
 test "21 steps before the last are searched by `assess`, and the last raises their floor" {
-  steps = downloads() + [step("restart", 945, 0)]
+  steps = downloads(21) + [step("restart", 945, 0)]
   found = assess(steps, cleanup_waits, 14, last: "restart")
   expect found.plan.reserve == 20 and found.floor == 15 and not found.plan.is_known_smallest
   expect found.verdict == :cannot_fit(6)
@@ -138,14 +117,14 @@ test "21 steps before the last are searched by `assess`, and the last raises the
 }
 
 test "the others keep the order that `assess` found, even if the last step needs more" {
-  found = assess(downloads() + [step("restart", 2000, 0)], cleanup_waits, 0, last: "restart")
-  expect found.plan.order[..21] == assess(downloads(), cleanup_waits, 0).plan.order
+  found = assess(downloads(21) + [step("restart", 2000, 0)], cleanup_waits, 0, last: "restart")
+  expect found.plan.order[..21] == assess(downloads(21), cleanup_waits, 0).plan.order
   expect found.plan.reserve == 1070 and found.floor == 1070 and found.plan.is_known_smallest
 }
 
 test "a search doesn't get a plan refused, if the last step makes one of its levels too large" {
   most = Int.max_value()
-  steps = downloads()[..3] + [step("cleanup", 0, most - 850)]
+  steps = downloads(4)[..3] + [step("cleanup", 0, most - 850)]
   others = padded(steps, each(4, 21))
   expect assess(others, cleanup_waits, 0).plan.reserve == 20
 

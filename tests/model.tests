@@ -1,6 +1,6 @@
 // A slow, plain reading of SPEC.md, which calls none of the package's code.
 
-import headroom { Need, Plan, Step }
+import headroom { Assessment, Need, Plan, Step }
 
 // The amounts are small, so that generated steps often tie.
 pub type SmallNeed = Int where 0 <= it <= 12
@@ -105,6 +105,21 @@ pub fn expect_valid(plan: Plan, steps: [Step], chains: [List<Text>]) {
   }
 }
 
+// Checks a verdict against the plan and the floor that came with it.
+pub fn expect_right_verdict(found: Assessment, space: Int) {
+  reserve = found.plan.reserve
+  match found.verdict {
+    :fits(spare, levels) => {
+      expect first_short(found.plan.order, space) is none and spare == space - reserve
+      expect levels == levels_from(space, found.plan.order)
+    }
+    :cannot_fit(to_free) => { expect space < found.floor and space + to_free == reserve }
+    :not_known(to_free) => {
+      expect found.floor <= space < reserve and space + to_free == reserve
+    }
+  }
+}
+
 // A link into each step from the one just before it, in the first chain that has such a one.
 pub fn first_links(chains: [List<Text>]) -> List<List<Text>> {
   var links = List<List<Text>>()
@@ -140,8 +155,12 @@ pub fn is_done_too_soon(name: Str, waits_for: Str, chains: [List<Text>], done: [
   }
 }
 
-pub fn levels_from(space: Int, order: [Step]) -> List<Int> {
+fn levels_from(space: Int, order: [Step]) -> List<Int> {
   List.filled_by(order.size, at => space + order[..at + 1].sum(each => each.change))
+}
+
+pub fn without(gone: [Text], chains: [List<Text>]) -> List<List<Text>> {
+  chains.map(chain => chain.filter(name => not gone.has(name)))
 }
 
 // The chains, and one more to the last step from each of the others.

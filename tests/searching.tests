@@ -3,27 +3,19 @@
 import headroom { Step, assess, plan }
 import random
 import ./draws { random_steps }
-import ./model { expect_valid, names, padded, smallest_reserve, step }
-
-const cleanup_waits: List<List<Text>> = [["a", "cleanup"], ["b", "cleanup"]]
-
-fn downloads() -> List<Step> {
-  padded(
-    [step("index", 900, -50), step("a", 10, -10), step("b", 10, -10), step("cleanup", 0, 1000)],
-    21,
-  )
-}
+import ./model { expect_valid, names, padded, smallest_reserve, step, without }
+import ./samples { cleanup_waits, downloads }
 
 test "two downloads and their cleanup go before an index, among 21 steps" {
-  expect plan(downloads(), cleanup_waits).reserve == 900
-  expect assess(downloads(), cleanup_waits, 20).verdict is :fits(0, _)
+  expect plan(downloads(21), cleanup_waits).reserve == 900
+  expect assess(downloads(21), cleanup_waits, 20).verdict is :fits(0, _)
 
-  found = assess(downloads(), cleanup_waits, 9)
+  found = assess(downloads(21), cleanup_waits, 9)
   expect found.plan.reserve == 20 and found.floor == 10 and found.verdict == :cannot_fit(11)
 }
 
 test "with 20 steps left, the floor is the smallest reserve" {
-  found = assess(downloads(), cleanup_waits, 19, ["idle 0"])
+  found = assess(downloads(21), cleanup_waits, 19, ["idle 0"])
   expect found.verdict == :cannot_fit(1) and found.floor == 20
 }
 
@@ -70,10 +62,7 @@ fn Upgrade.least_reserve(self, done: [Text] = []) -> Int {
   count = @steps.size / 4
   var chains = copy @chains[..2 * count]
   for p in 2..=count { chains.push(["install {p / 2}", "download {p}"]) }
-  best = plan(
-    @steps.filter(each => not done.has(each.name)),
-    chains.map(chain => chain.filter(name => not done.has(name))),
-  )
+  best = plan(@steps.filter(each => not done.has(each.name)), without(done, chains))
   expect best.is_known_smallest
   best.reserve
 }
@@ -143,15 +132,15 @@ test "a better order isn't used if it has a level too large for an Int" {
 }
 
 test "10,000 steps are searched, and 10,001 aren't" {
-  searched = assess(padded(downloads()[..4], 10_000), cleanup_waits, 20)
+  searched = assess(downloads(10_000), cleanup_waits, 20)
   expect searched.plan.reserve == 20 and searched.floor == 10 and searched.verdict is :fits(0, _)
 
-  found = assess(padded(downloads()[..4], 10_001), cleanup_waits, 20)
+  found = assess(downloads(10_001), cleanup_waits, 20)
   expect found.plan.reserve == 900 and found.floor == 10 and found.verdict == :not_known(880)
 }
 
 test "a step that's done or last doesn't count toward the 10,000" {
-  steps = padded(downloads()[..4], 10_001)
+  steps = downloads(10_001)
   for found in [
     assess(steps, cleanup_waits, 20, ["idle 0"]),
     assess(steps, cleanup_waits, 20, last: "idle 0"),

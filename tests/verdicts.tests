@@ -3,15 +3,15 @@
 import headroom { Step, assess, plan }
 import ./draws { for_random_steps }
 import ./model {
-  expect_valid, first_links, first_short, has_join, is_done_too_soon, levels_from, names, padded,
-  smallest_reserve,
+  expect_right_verdict, expect_valid, first_links, has_join, is_done_too_soon, names, padded,
+  smallest_reserve, without,
 }
 
 // Checks all that's said about these steps, and as many idle ones as it takes to have `count`.
 fn expect_sound(steps: [Step], count: Size, chains: [List<Text>], done: [Text]) {
   given = padded(steps, count)
   left = given.filter(each => not done.has(each.name))
-  rests = chains.map(chain => chain.filter(name => not done.has(name)))
+  rests = without(done, chains)
   busy = left.filter(each => steps.has(each))
   smallest = smallest_reserve(busy, rests) else panic("the chains have no cycle")
   loosest = smallest_reserve(busy, first_links(rests)) else panic("the chains have no cycle")
@@ -30,16 +30,7 @@ fn expect_sound(steps: [Step], count: Size, chains: [List<Text>], done: [Text]) 
   for space in [max(found.floor - 1, 0), found.floor, reserve, reserve + 3] {
     again = assess(given, chains, space, done)
     expect again.plan == found.plan and again.floor == found.floor
-    match again.verdict {
-      :fits(spare, levels) => {
-        expect first_short(found.plan.order, space) is none and spare == space - reserve
-        expect levels == levels_from(space, found.plan.order)
-      }
-      :cannot_fit(to_free) => { expect space < found.floor and space + to_free == reserve }
-      :not_known(to_free) => {
-        expect found.floor <= space < reserve and space + to_free == reserve
-      }
-    }
+    expect_right_verdict(again, space)
   }
 }
 
