@@ -1,18 +1,13 @@
-import ./stock { Step }
-
-// Links five steps that are named by their numbers.
-fn linked(chains: [List<Text>]) -> Links {
-  Links.of(List.filled_by(5, at => Step { name: "{at}", need: 0, change: 0 }), chains)
-}
+import ./samples { linked }
 
 test "chains that are separate, repeated or forked only branch" {
-  expect only_branch(linked([]))
-  expect only_branch(linked([["0", "1", "2"], ["0", "1", "2"], ["1", "3"], ["4"]]))
+  expect only_branch(linked(5, []))
+  expect only_branch(linked(5, [["0", "1", "2"], ["0", "1", "2"], ["1", "3"], ["4"]]))
 }
 
 test "two different steps just before one are more than a branch, even if they don't join" {
-  expect not only_branch(linked([["0", "2"], ["0", "2"], ["1", "2"]]))
-  expect not only_branch(linked([["0", "1", "2"], ["0", "2"]]))
+  expect not only_branch(linked(5, [["0", "2"], ["0", "2"], ["1", "2"]]))
+  expect not only_branch(linked(5, [["0", "1", "2"], ["0", "2"]]))
 }
 
 test "a join is found exactly when two steps just before one have no path between them" {
@@ -24,7 +19,7 @@ test "a join is found exactly when two steps just before one have no path betwee
     }
   }
 
-  links = linked(chains)
+  links = linked(5, chains)
   expected = any before in links.before {
     before.any(a => before.any(b => not leads_to(a, b, links) and not leads_to(b, a, links)))
   }
@@ -47,6 +42,6 @@ test "a join is found wherever it is in a deep tree, and a link from further up 
     names[20..21] + names[40..],
     [names[earlier], names[later]],
   ]
-  links = Links.of(names.map(name => Step { name, need: 0, change: 0 }), chains)
-  expect exist(links, List.filled_by(60, at => at)) == (20 < earlier < 40 and later > 40)
+  expect exist(linked(60, chains), List.filled_by(60, at => at))
+    == (20 < earlier < 40 and later > 40)
 }

@@ -1,4 +1,4 @@
-fn named(names: [Text]) -> List<Step> { names.map(name => Step { name, need: 0, change: 0 }) }
+import ./samples { named }
 
 test "neighbors in a chain are linked both ways" {
   links = Links.of(named(["a", "b", "c", "d"]), [["c", "a", "b"], ["d", "b"], ["a"], []])

@@ -1,4 +1,4 @@
-fn named(names: [Text]) -> List<Step> { names.map(name => Step { name, need: 0, change: 0 }) }
+import ./samples { named }
 
 test "done steps are cut from the steps and from every chain, and may be given twice" {
   chains: List<List<Text>> = [["a", "b", "c"], ["a"], [], ["b", "d", "c"]]

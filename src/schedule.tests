@@ -1,9 +1,8 @@
-import ./stock { Step }
+import ./samples { linked }
 
 // Schedules helpful steps that have these keys, and are named by their numbers.
 fn scheduled(keys: [Int], chains: [List<Text>]) -> List<Size> {
-  steps = List.filled_by(keys.size, at => Step { name: "{at}", need: 0, change: 0 })
-  best_first(Links.of(steps, chains), keys.map(key => Rank { drains: false, key }))
+  best_first(linked(keys.size, chains), keys.map(key => Rank { drains: false, key }))
 }
 
 test "free steps go by rank, and then by number" {

@@ -1,13 +1,9 @@
+import ./samples { numbered }
 import ./stock { Need }
 
 // Orders steps that have these needs and changes, and are named by their numbers.
 fn searched(amounts: [(Need, Int)], chains: [List<Text>]) -> List<Size> {
-  steps = List.filled_by(amounts.size, at => Step {
-    name: "{at}",
-    need: amounts[at].0,
-    change: amounts[at].1,
-  })
-
+  steps = numbered(amounts)
   best_order(steps, Links.of(steps, chains))
 }
 

@@ -1,15 +1,6 @@
 import random
 import ./report
-import ./stock { Need }
-
-// Makes steps that have these needs and changes, and are named by their numbers.
-fn numbered(amounts: [(Need, Int)]) -> List<Step> {
-  List.filled_by(amounts.size, at => Step {
-    name: "{at}",
-    need: amounts[at].0,
-    change: amounts[at].1,
-  })
-}
+import ./samples { numbered }
 
 fn swept(view: View, order: [Size], units: Size = 1_000_000) -> List<Size> {
   var budget = Budget { left: units }
