@@ -200,7 +200,7 @@ To follow the proof that the reserve is the smallest, read src/pool.stet (one fu
 
 ## What's only tested
 - The rest of which order is returned, when several need the smallest reserve, such as that helpful steps go from the smallest need.
-- That the steps before a last one get just the order and floor that they get from a call of your own without it. tests/endings.tests makes both calls, for 4,000 random upgrades.
+- That the steps before a last one get just the order and floor that they get from a call of your own without it. tests/last_step_random.tests makes both calls, for 4,000 random upgrades.
 - That `assess` never needs more than your own call of `plan` for the steps that are left. tests/verdicts.tests makes both calls, for as many.
 - That the floor is as high as the first links make it. tests/verdicts.tests checks that against an exhaustive search, and that a cycle has the same names as from `plan`.
 - That `assess` finds better orders. tests/searching.tests expects the smallest reserve for upgrades of up to 100 packages, with random amounts and listed in any order, and for 200 small tangles.

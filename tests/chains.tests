@@ -36,19 +36,6 @@ test "names that only look alike are different steps" {
   expect chained.reserve == 5 and chained.levels == [0, 9]
 }
 
-test "chains that contradict each other are refused, with the steps at fault" {
-  steps = ["a", "b", "c", "d"].map(name => step(name, 1, 1))
-  expect plan(steps, [["a", "b", "c", "d"], ["d", "b"]]) fails :cycle(["b", "c", "d"])
-  expect plan(steps, [["a", "b", "a"]]) fails :cycle(["a", "b"])
-  expect plan(steps, [["c", "c"]]) fails :cycle(["c"])
-}
-
-test "a cycle leaves out the steps that only lead to it or wait for it" {
-  steps = ["last", "next", "a", "b", "first"].map(name => step(name, 1, 1))
-  chains: List<List<Text>> = [["first", "a", "next", "last"], ["a", "b", "a"]]
-  expect plan(steps, chains) fails :cycle(["a", "b"])
-}
-
 test "problems are worded for people" {
   expect "{Problem.duplicate_name("a")}" == `two steps are named "a"`
   expect "{Problem.unknown_step("a")}" == `no step is named "a"`

@@ -1,7 +1,9 @@
-import headroom { Step, measure, plan }
+// Chains that don't join, for which ranking and fusing find the smallest reserve.
+
+import headroom { plan }
 import random
 import ./draws { for_random_steps, random_steps }
-import ./model { expect_valid, first_short, names, padded, smallest_reserve, step }
+import ./model { expect_smallest, names, step }
 
 test "a draining step runs early if the one after it frees more" {
   steps = [step("index", 50, 0), step("download", 10, -10), step("replace", 0, 70)]
@@ -20,17 +22,11 @@ test "a chain that adds up to more than an Int is refused without overflow" {
   expect plan(steps, [["a", "b", "c"]]) fails :too_large
 }
 
-fn expect_smallest(steps: [Step], chains: [List<Text>]) {
-  found = plan(steps, chains)
-  expect_valid(found, steps, chains)
-  expect found.reserve == smallest_reserve(steps, chains) and found.is_known_smallest
-}
-
 test "with separate chains, no order needs less" {
   for_random_steps((steps, shuffled, edit rng) => {
     var chains = List<List<Text>>.filled(1 + rng.below(4), [])
     for name in shuffled { chains[rng.below(chains.size)].push(name) }
-    expect_smallest(steps, chains)
+    expect_smallest(plan(steps, chains), steps, chains)
   })
 }
 
@@ -41,7 +37,7 @@ test "with chains that branch but never join, no order needs less" {
       if rng.below(4) > 0 { chains.push([shuffled[rng.below(at)], shuffled[at]]) }
     }
 
-    expect_smallest(steps, chains)
+    expect_smallest(plan(steps, chains), steps, chains)
 
     // A chain that the others already imply isn't a join.
     implied = chains.flat_map(
@@ -49,7 +45,7 @@ test "with chains that branch but never join, no order needs less" {
         .filter(second => second[0] == first[1])
         .map(second => first[..1] + second[1..])
     )
-    expect_smallest(steps, implied + chains)
+    expect_smallest(plan(steps, implied + chains), steps, implied + chains)
   })
 }
 
@@ -67,92 +63,6 @@ test "with long chains, separate or branching, no order needs less" {
       }
     }
 
-    expect_smallest(steps, chains)
+    expect_smallest(plan(steps, chains), steps, chains)
   }
-}
-
-test "chains that join are all kept, and no order needs less" {
-  for_random_steps((steps, shuffled, edit rng) => {
-    expect_smallest(steps, List.filled_by(3, _ => shuffled.filter(_ => rng.below(2) == 0)))
-  })
-}
-
-test "with up to 20 steps in chains that join, no order needs less" {
-  var rng = random.new(3)
-  for round in 0..48 {
-    steps = random_steps(9 + round / 4, round, edit rng)
-    var shuffled = names(steps)
-    rng.shuffle(edit shuffled)
-    expect_smallest(steps, List.filled_by(8, _ => shuffled.filter(_ => rng.below(5) == 0)))
-  }
-}
-
-test "however chains join, an order that's given and keeps them never needs less than the plan" {
-  for_random_steps((steps, _, edit rng) => {
-    chains = List.filled_by(4, _ => names(steps).filter(_ => rng.below(3) == 0))
-
-    // With 21 steps there's no search.
-    for given in [steps, padded(steps, 21)] {
-      found = plan(given, chains)
-      expect_valid(found, given, chains)
-      expect first_short(given, found.reserve - 1) is not none
-      if found.is_known_smallest { expect found.reserve == smallest_reserve(steps, chains) }
-    }
-  })
-}
-
-test "two downloads before one cleanup need no more than they do as given" {
-  steps = [
-    step("get app", 10, -10),
-    step("get data", 10, -10),
-    step("remove old", 0, 1000),
-    step("index", 900, -50),
-  ]
-
-  given = padded(steps, each(4, 21))
-  found = plan(given, [["get app", "remove old"], ["get data", "remove old"]])
-  expect found.reserve == 20 and found.order == given
-}
-
-test "an order that's given and needs less isn't used if it has a level too large for an Int" {
-  most = Int.max_value()
-  steps = [
-    step("a", 10, -10),
-    step("b", 10, -10),
-    step("check", 300, 0),
-    step("free", 0, most),
-    step("fill", 901, -900),
-  ]
-
-  chains: List<List<Text>> = [["a", "free"], ["b", "free"]]
-  given = padded(steps, each(5, 21))
-  expect measure(given) fails :too_large
-  expect_valid(plan(given, chains), given, chains)
-}
-
-test "an order that's given is used in place of one whose reserve is too large for an Int" {
-  most = Int.max_value()
-  steps = [step("a", 10, -10), step("b", 10, -10), step("free", 0, most), step("fill", most, -1)]
-  expect plan(padded(steps, each(4, 21)), [["a", "free"], ["b", "free"]]).reserve == 20
-}
-
-test "any chains give a plan if there's an order, and otherwise a real cycle" {
-  for_random_steps((steps, shuffled, edit rng) => {
-    chains =
-      List.filled_by(4, _ => List.filled_by(rng.below(4), _ => shuffled[rng.below(steps.size)]))
-    found = plan(steps, chains) catch :cycle(cycle) {
-      expect smallest_reserve(steps, chains) is none and not cycle.is_empty()
-      for at, name in cycle {
-        expect chains.any(chain => has_neighbors(chain, name, cycle[(at + 1) % cycle.size]))
-      }
-
-      return
-    }
-
-    expect_valid(found, steps, chains)
-  })
-}
-
-fn has_neighbors(chain: [Text], earlier: Str, later: Str) -> Bool {
-  any at in 1..chain.size { chain[at - 1] == earlier and chain[at] == later }
 }

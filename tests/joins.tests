@@ -1,5 +1,9 @@
+// Chains that join, for which `plan` searches the orders of up to 20 steps.
+
 import headroom { Step, measure, plan }
-import ./model { expect_valid, names, padded, smallest_reserve, step }
+import random
+import ./draws { for_random_steps, random_steps }
+import ./model { expect_smallest, expect_valid, names, smallest_reserve, step }
 import ./samples { cleanup_waits, downloads }
 
 test "two downloads and their cleanup go before an index, however they're listed" {
@@ -94,4 +98,22 @@ test "a better order isn't used if it has a level too large for an Int" {
   found = plan(steps, cleanup_waits + [["check", "a"]])
   expect names(found.order) == ["b", "check", "index", "a", "cleanup"] and found.reserve == 920
   expect not found.is_known_smallest
+}
+
+test "chains that join are all kept, and no order needs less" {
+  for_random_steps((steps, shuffled, edit rng) => {
+    chains = List.filled_by(3, _ => shuffled.filter(_ => rng.below(2) == 0))
+    expect_smallest(plan(steps, chains), steps, chains)
+  })
+}
+
+test "with up to 20 steps in chains that join, no order needs less" {
+  var rng = random.new(3)
+  for round in 0..48 {
+    steps = random_steps(9 + round / 4, round, edit rng)
+    var shuffled = names(steps)
+    rng.shuffle(edit shuffled)
+    chains = List.filled_by(8, _ => shuffled.filter(_ => rng.below(5) == 0))
+    expect_smallest(plan(steps, chains), steps, chains)
+  }
 }

@@ -105,6 +105,11 @@ pub fn expect_valid(plan: Plan, steps: [Step], chains: [List<Text>]) {
   }
 }
 
+pub fn expect_smallest(plan: Plan, steps: [Step], chains: [List<Text>]) {
+  expect_valid(plan, steps, chains)
+  expect plan.reserve == smallest_reserve(steps, chains) and plan.is_known_smallest
+}
+
 // Checks a verdict against the plan and the floor that came with it.
 pub fn expect_right_verdict(found: Assessment, space: Int) {
   reserve = found.plan.reserve

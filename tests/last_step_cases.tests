@@ -1,4 +1,4 @@
-// A step that's named to run last.
+// Worked cases of a step that's named to run last.
 
 import headroom { Step, assess, plan }
 import ./model { names, padded, step }

@@ -1,4 +1,4 @@
-// Compares calls that name a last step with the model, and with calls that leave that step out.
+// Random calls that name a last step, compared with the model and with calls that leave it out.
 
 import headroom { Plan, Step, assess, plan }
 import ./draws { for_random_steps }
