@@ -189,7 +189,7 @@ And if you name a last step:
 - The plan says that it's the smallest exactly if the last step has nothing to spare, or if the others keep the order that they'd get without it, and that plan would say so.
 - A chain that goes on after it is always refused, and so is a last step that's done while others aren't. Each of those problems names the last step, and the step that follows it or the first that isn't done.
 
-To follow the proof that the reserve is the smallest, read src/pool.stet (one fusion does no harm), src/forest.stet (what all the fusing leaves) and src/least.stet (so the best step can always go next). For the search, read src/proofs/search.stet, and for a last step, src/proofs/ending.stet. Asking again is in src/resuming.stet.
+To follow the proof that the reserve is the smallest, read src/proofs/pool.stet (one fusion does no harm), src/proofs/forest.stet (what all the fusing leaves) and src/proofs/least.stet (so the best step can always go next). For the search, read src/proofs/search.stet, and for a last step, src/proofs/ending.stet. Asking again is in src/proofs/resuming.stet.
 
 **Where the proofs stop.**
 - Some rules compare your call with another, for what's left or without the last step. The proofs give that call the same steps and links, but don't say that its chains are listed as yours are, which can matter. So it's only tested that a call of your own agrees.

@@ -14,8 +14,8 @@ import ./src/problem
 import ./src/progress {
   are_known, can_be_last, has_an_order, is_known, is_real_progress, is_too_soon, steps_left,
 }
+import ./src/proofs/resuming
 import ./src/report
-import ./src/resuming
 import ./src/stock {
   fits_in_ints, is_enough, keeps_ties, levels_fit, puts_helpful_first, runs_last,
 }

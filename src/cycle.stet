@@ -1,8 +1,10 @@
 // Explains why a schedule left some steps out.
 
+part proofs/cycle
+
 import ./links { Links, is_cycle, keeps_chains }
-import ./naming
 import ./problem { Problem }
+import ./proofs/naming
 import ./schedule { is_finished, keeps_links }
 import ./stock { Step }
 
@@ -78,13 +80,4 @@ pub spec fn goes_round(ring: [Size], links: Links) -> Bool {
 spec fn goes_back(path: [Size], links: Links) -> Bool {
   (every step in path { step < links.before.size })
     and every at in 1..path.size { links.before[path[at - 1]].has(path[at]) }
-}
-
-proof fn one_is_missing(steps: [Size], count: Size) {
-  require steps.size < count
-  claim any step in 0..count { not steps.has(step) }
-
-  if every step in 0..count { steps.has(step) } {
-    pigeonhole(range_list(0, count), step => step, steps.map(step => Int(step)))
-  }
 }

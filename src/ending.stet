@@ -10,6 +10,7 @@ import ./ordering { best_orders_fit, needs_least }
 import ./outlook { Outlook, is_floor }
 import ./problem { Problem }
 import ./progress { has_an_order, is_split }
+import ./proofs/naming
 import ./report { Plan }
 import ./stock { Step, demand_of, fits_in_ints, is_enough, level_after, runs_before, runs_last }
 
@@ -104,7 +105,7 @@ pub fn plan(others: [Step], chains: [List<Text>], last: Step) -> Plan fails Prob
   prove is_enough(choice.order, whole.reserve) and others_need <= whole.reserve
   prove front == choice.order or not needs_least(front, others, chains, none)
   prove if not chains_join(others, chains) { needs_least(front, others, chains, none) }
-  proof if chains_only_branch(others, chains) { links.branches_never_join(others, chains) }
+  proof if chains_only_branch(others, chains) { naming.branches_never_join(others, chains) }
   prove if whole.reserve != needed_for(last, others) and choice.is_known_smallest {
     (whole.reserve == others_need) == needs_least(front, others, chains, none)
   }

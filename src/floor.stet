@@ -1,11 +1,11 @@
 // Finds an amount below which no order can run, however the chains join.
 
 import ./block { Rank }
-import ./forest { Forest }
 import ./fuse { are_fused }
 import ./joins { only_branch }
-import ./least
 import ./links { Links }
+import ./proofs/forest { Forest }
+import ./proofs/least
 import ./report
 import ./schedule { agree_at_joins, is_best_first, is_complete, is_finished, keeps_links }
 import ./search { is_lower_bound, runs_from }

@@ -2,9 +2,9 @@
 // the step after it frees more, so the two are fused, and ranked as one block.
 
 import ./block { Block, Rank, outranks }
-import ./forest { Forest, are_left, gathered, held_by, is_fused, marks_for, owner_among }
 import ./links { Links }
-import ./pool { stands_for, sums_up }
+import ./proofs/forest { Forest, are_left, gathered, held_by, is_fused, marks_for, owner_among }
+import ./proofs/pool { stands_for, sums_up }
 import ./schedule
 import ./stock { Step }
 

@@ -177,11 +177,6 @@ pub spec fn chains_only_branch(steps: [Step], chains: [List<Text>]) -> Bool {
   }
 }
 
-pub proof fn branches_never_join(steps: [Step], chains: [List<Text>]) {
-  require steps.all_distinct(step => step.name), chains_only_branch(steps, chains)
-  claim not chains_join(steps, chains)
-}
-
 // Whether these are different names, and the chains have each just before the next, and the last
 // just before the first.
 pub spec fn is_cycle(names: [Text], chains: [List<Text>]) -> Bool {

@@ -2,16 +2,16 @@
 
 import ./block { Rank }
 import ./cycle
-import ./forest { Forest }
 import ./fuse { are_fused }
 import ./joins
-import ./least
 import ./links {
-  Links, branches_never_join, chains_join, chains_only_branch, is_cycle, is_repeated, is_unknown,
-  keeps_chains, names_are_valid,
+  Links, chains_join, chains_only_branch, is_cycle, is_repeated, is_unknown, keeps_chains,
+  names_are_valid,
 }
-import ./naming
 import ./problem { Problem }
+import ./proofs/forest { Forest }
+import ./proofs/least
+import ./proofs/naming
 import ./report
 import ./schedule { is_best_first, is_complete }
 import ./search { is_lower_bound, runs_from }
@@ -60,7 +60,7 @@ pub fn choose(steps: [Step], chains: [List<Text>]) -> Choice fails Problem {
   Quick { order, numbers, links } = quick(steps, chains)
   proof naming.branches_are_seen(steps, chains, links)
   if joins.only_branch(links) {
-    proof branches_never_join(steps, chains)
+    proof naming.branches_never_join(steps, chains)
     return Choice { order, is_known_smallest: true, numbers, links }
   }
 

@@ -4,9 +4,9 @@ import ./floor
 import ./improve
 import ./joins
 import ./links { Links, chains_join, keeps_chains, names_are_valid }
-import ./naming
 import ./ordering
 import ./problem { Problem }
+import ./proofs/naming
 import ./report { Plan }
 import ./search { is_lower_bound }
 import ./stock { Step, fits_in_ints, is_enough, runs_last }

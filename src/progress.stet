@@ -7,8 +7,8 @@ import ./links {
   Links, any_links, chains_join, has_link, has_name, is_cycle, is_repeated, is_unknown,
   keeps_chains, names_are_valid,
 }
-import ./naming
 import ./problem { Problem }
+import ./proofs/naming
 import ./schedule
 import ./stock { Step }
 

@@ -1,5 +1,7 @@
 // Orders steps by always running the best one that no chain holds back.
 
+part proofs/schedule
+
 import ./block { Rank }
 import ./links { Links }
 
@@ -118,23 +120,9 @@ pub spec fn precedes(order: [Size], earlier: Size, later: Size) -> Bool {
   any at in 0..order.size { order[at] == later and order[..at].has(earlier) }
 }
 
-pub proof fn has_run_too(order: [Size], count: Int, step: Size, other: Size) {
-  require 0 <= count <= order.size, order.has(other), not precedes(order, step, other)
-  claim if order[..count].has(step) { order[..count].has(other) }
-}
-
 // Whether no other step could run after these.
 pub spec fn is_finished(order: [Size], links: Links) -> Bool {
   every step in 0..links.before.size { order.has(step) or is_held_back(step, links, order) }
-}
-
-// A finished schedule has every step that any other reaches.
-pub proof fn reaches_as_far(finished: [Size], other: [Size], count: Int, links: Links) {
-  require is_finished(finished, links), keeps_links(other, links), 0 <= count <= other.size
-  claim every at in 0..count { finished.has(other[at]) }
-  decreases count
-
-  if count > 0 { reaches_as_far(finished, other, count - 1, links) }
 }
 
 pub spec fn is_held_back(step: Int, links: Links, done: [Size]) -> Bool {
@@ -154,9 +142,4 @@ pub spec fn is_best_next(step: Size, done: [Size], links: Links, ranks: [Rank]) 
       or ranks[step].is_before(ranks[other])
       or (ranks[step] == ranks[other] and step <= other)
   }
-}
-
-proof fn one_more_is_best(order: [Size], step: Size, links: Links, ranks: [Rank]) {
-  require is_best_first(order, links, ranks), is_best_next(step, order, links, ranks)
-  claim is_best_first(order + [step], links, ranks)
 }

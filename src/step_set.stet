@@ -46,14 +46,3 @@ pub fn StepSet.minus(self, step: Size) -> StepSet {
 
   StepSet { bits: @bits & ~(1 << step) }
 }
-
-pub proof fn only_one_is_empty(set: StepSet) {
-  claim (set == no_steps) == every step in 0..capacity { not set.has(step) }
-}
-
-// The table for some steps has a place for each set of them, and for no other.
-pub proof fn subsets_come_first(set: StepSet, count: Size) {
-  require count < capacity
-  claim (set.bits <= StepSet.below(count).bits)
-    == every step in count..capacity { not set.has(step) }
-}

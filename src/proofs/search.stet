@@ -63,6 +63,17 @@ spec fn are_bounded(demands: [i128]) -> Bool {
   every bits, demand in demands { 0 <= demand <= bits * (1 << 63) }
 }
 
+proof fn only_one_is_empty(set: StepSet) {
+  claim (set == no_steps) == every step in 0..capacity { not set.has(step) }
+}
+
+// The table for some steps has a place for each set of them, and for no other.
+proof fn subsets_come_first(set: StepSet, count: Size) {
+  require count < capacity
+  claim (set.bits <= StepSet.below(count).bits)
+    == every step in count..capacity { not set.has(step) }
+}
+
 // The step of a set that comes first in any valid order waits for none of the others.
 proof fn one_can_start(valid: [Size], tasks: [Task], steps: [Step], links: Links) {
   require are_tasks(tasks, steps, links), is_complete(valid, links)
@@ -73,8 +84,8 @@ proof fn one_can_start(valid: [Size], tasks: [Task], steps: [Step], links: Links
       any step in 0..tasks.size { can_start(step, left, tasks) }
     }
   } by {
-    step_set.only_one_is_empty(left)
-    step_set.subsets_come_first(left, tasks.size)
+    only_one_is_empty(left)
+    subsets_come_first(left, tasks.size)
     if valid.find_where(step => left.has(step)) is some(at) {
       prove can_start(valid[at], left, tasks)
     }

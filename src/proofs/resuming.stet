@@ -1,10 +1,10 @@
 // The proof that the rest of an order is still good, once its first steps have run.
 
-import ./links {
-  can_run_before, chains_join, has_name, share_a_follower, keeps_chains, names_are_valid,
+import ../links {
+  can_run_before, chains_join, has_name, keeps_chains, names_are_valid, share_a_follower,
 }
-import ./progress { are_known, has_an_order, is_real_progress, is_too_soon, steps_left }
-import ./stock { Step, fits_in_ints, is_enough, level_after, levels_fit, runs_before }
+import ../progress { are_known, has_an_order, is_real_progress, is_too_soon, steps_left }
+import ../stock { Step, fits_in_ints, is_enough, level_after, levels_fit, runs_before }
 
 pub proof fn rest_still_runs(order: [Step], count: Int, space: Int, level: Int) {
   require 0 < count <= order.size, is_enough(order, space), levels_fit(order, space)

@@ -1,7 +1,7 @@
 // Proofs about a pool, which is some blocks that may run in any order. They show that fusing a
 // block with the best one that it holds back neither costs nor saves any reserve.
 
-import ./block { Block, Rank, outranks }
+import ../block { Block, Rank, outranks }
 
 // Whether the pool can run from this level, in some order, without running short.
 pub spec fn can_run(pool: [Block], level: Int) -> Bool {

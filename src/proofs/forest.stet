@@ -1,11 +1,11 @@
 // What fusing leaves behind, for proofs to read. Each step is taken over by one of those before it,
 // so the steps form trees, and each has a pile of blocks that stands for all of its own tree.
 
-import ./block { Block, Rank }
-import ./links { Links }
+import ../block { Block, Rank }
+import ../links { Links }
+import ../schedule { is_finished, keeps_links }
+import ../stock { Step }
 import ./pool { none_is_before, sums_up }
-import ./schedule { is_finished, keeps_links }
-import ./stock { Step }
 
 pub spec data Forest {
   // The steps were fused from the last of these to the first.

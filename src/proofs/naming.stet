@@ -1,15 +1,15 @@
 // The proofs that carry what's known of a schedule, which has numbers and links, over to the
 // caller's steps and chains.
 
-import ./block { Block, Rank }
-import ./joins { always_precedes, never_join }
-import ./links {
+import ../block { Block, Rank }
+import ../joins { always_precedes, never_join }
+import ../links {
   Links, can_run_before, chains_join, chains_only_branch, keeps_chains, share_a_follower,
 }
-import ./schedule {
+import ../schedule {
   agree_at_joins, is_best_first, is_best_next, is_complete, is_finished, keeps_links, precedes,
 }
-import ./stock { Step, is_numbered, keeps_ties, puts_helpful_first, runs_before }
+import ../stock { Step, is_numbered, keeps_ties, puts_helpful_first, runs_before }
 
 pub proof fn has_every_step(order: [Step], numbers: [Size], steps: [Step]) {
   require is_numbered(order, numbers, steps), numbers.all_distinct(number => number)
@@ -137,6 +137,11 @@ pub proof fn complete_order_is_valid(
 pub proof fn branches_are_seen(steps: [Step], chains: [List<Text>], links: Links) {
   require links.matches(steps, chains), steps.all_distinct(step => step.name)
   claim joins.only_branch(links) == chains_only_branch(steps, chains)
+}
+
+pub proof fn branches_never_join(steps: [Step], chains: [List<Text>]) {
+  require steps.all_distinct(step => step.name), chains_only_branch(steps, chains)
+  claim not chains_join(steps, chains)
 }
 
 pub proof fn joins_are_seen(steps: [Step], chains: [List<Text>], links: Links) {

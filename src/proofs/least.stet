@@ -4,14 +4,14 @@
 // rest of that order doesn't run short, the pool can run too. And if the pool can run, the best
 // step can, and so can the pool that's ready after it. Every order starts from the same pool.
 
-import ./block { Block, Rank }
-import ./forest { Forest, gathered, held_by, is_fused }
-import ./links { Links }
-import ./pool { can_run, none_is_before }
-import ./schedule {
+import ../block { Block, Rank }
+import ../links { Links }
+import ../schedule {
   agree_at_joins, is_best_first, is_best_next, is_complete, is_held_back, precedes,
 }
-import ./stock { Step, is_enough, is_numbered, level_after }
+import ../stock { Step, is_enough, is_numbered, level_after }
+import ./forest { Forest, gathered, held_by, is_fused }
+import ./pool { can_run, none_is_before }
 
 // A reserve that's enough for any order that keeps the links is enough for the best-first one.
 pub proof fn best_first_wins(
