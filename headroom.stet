@@ -4,12 +4,13 @@
 pub module
 
 import ./src/ending { first_to_fit, needed_for }
+import ./src/floor { is_floor }
 import ./src/links {
   any_links, chains_join, chains_only_branch, has_name, is_cycle, is_repeated, is_unknown,
   keeps_chains, names_are_valid,
 }
 import ./src/ordering { best_orders_fit, needs_least }
-import ./src/outlook { Outlook, is_floor }
+import ./src/outlook { Outlook }
 import ./src/problem
 import ./src/progress {
   are_known, can_be_last, has_an_order, is_known, is_real_progress, is_too_soon, steps_left,

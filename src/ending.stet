@@ -3,11 +3,12 @@
 
 part proofs/ending
 
+import ./floor { is_floor }
 import ./links {
   can_run_before, chains_join, chains_only_branch, keeps_chains, names_are_valid, share_a_follower,
 }
 import ./ordering { best_orders_fit, needs_least }
-import ./outlook { Outlook, is_floor }
+import ./outlook { Outlook }
 import ./problem { Problem }
 import ./progress { has_an_order, is_split }
 import ./proofs/naming

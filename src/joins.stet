@@ -3,7 +3,7 @@
 part proofs/joins
 
 import ./links { Links }
-import ./schedule { is_complete, keeps_links, precedes }
+import ./schedule { agree_at_joins, is_complete, keeps_links, precedes }
 import ./trees { Trees }
 
 // Whether no step has two different steps just before it. Such chains never join.

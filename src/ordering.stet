@@ -1,23 +1,19 @@
 // Chooses the order of the steps, before any level is worked out.
 
-import ./block { Rank }
 import ./cycle
-import ./fuse { are_fused }
+import ./fuse
 import ./joins
 import ./links {
   Links, chains_join, chains_only_branch, is_cycle, is_repeated, is_unknown, keeps_chains,
   names_are_valid,
 }
 import ./problem { Problem }
-import ./proofs/forest { Forest }
 import ./proofs/least
 import ./proofs/naming
 import ./report
-import ./schedule { is_best_first, is_complete }
+import ./schedule { is_complete }
 import ./search { is_lower_bound, runs_from }
-import ./stock {
-  Step, fits_in_ints, is_enough, is_numbered, keeps_ties, puts_helpful_first, runs_last,
-}
+import ./stock { Step, fits_in_ints, is_enough, keeps_ties, puts_helpful_first, runs_last }
 
 // `numbers` and `links` are the quick order's, for a caller that goes on to look further.
 pub data Choice { order: List<Step>, is_known_smallest: Bool, numbers: List<Size>, links: Links }
@@ -76,12 +72,13 @@ pub fn choose(steps: [Step], chains: [List<Text>]) -> Choice fails Problem {
   found = search.best_order(steps, links)
   best = found.map(number => steps[number])
   proof naming.complete_order_is_valid(best, found, steps, chains, links)
-  prove every least: i128 {
-    if runs_from(least, found, steps) and is_lower_bound(least, steps, links) {
+  prove every bound: i128 {
+    if runs_from(bound, found, steps) and is_lower_bound(bound, steps, links) {
       needs_least(best, steps, chains, none)
     }
   } by {
-    no_order_beats_the_search(best, found, least, steps, chains, links)
+    naming.bound_is_a_floor(bound, steps, chains, links)
+    search.numbers_run_alike(bound, best, found, steps)
   }
 
   if report.improves_on(best, order) {
@@ -146,7 +143,11 @@ pub fn quick(steps: [Step], chains: [List<Text>]) -> Quick fails Problem {
   }
 
   proof if not chains_join(steps, chains) {
-    no_order_needs_less(order, numbers, ranks, steps, chains, links)
+    spec reserve = report.reserve_of(order)
+    naming.joins_are_seen(steps, chains, links)
+    least.ranking_needs_least(order, numbers, reserve, ranks, steps, links)
+    naming.bound_is_a_floor(reserve, steps, chains, links)
+    prove needs_least(order, steps, chains, none)
   }
 
   // Where chains join, fusing can miss the best order, and the caller may have given a better one.
@@ -181,74 +182,5 @@ pub spec fn best_orders_fit(steps: [Step], chains: [List<Text>], last: Str?) -> 
         and needs_least(order, steps, chains, last) {
       fits_in_ints(order)
     }
-  }
-}
-
-proof fn no_order_needs_less(
-  order: [Step],
-  numbers: [Size],
-  ranks: [Rank],
-  steps: [Step],
-  chains: [List<Text>],
-  links: Links,
-) {
-  require links.matches(steps, chains),
-    names_are_valid(steps, chains),
-    not chains_join(steps, chains)
-  require are_fused(ranks, steps, links), is_best_first(numbers, links, ranks)
-  require is_numbered(order, numbers, steps), is_complete(numbers, links)
-  claim every other: List<Step> {
-    every reserve: Int {
-      if is_permutation(other, steps)
-          and keeps_chains(other, chains)
-          and is_enough(other, reserve) {
-        is_enough(order, reserve)
-      }
-    }
-  } by {
-    spec theirs = naming.numbers_of(other, steps)
-    naming.any_order_is_numbered(other, steps, chains, links)
-    if links.is_empty() {
-      spec bare = forest.unfused(steps)
-      forest.unfused_is_whole(ranks, steps, links)
-      least.best_first_wins(order, numbers, other, theirs, reserve, bare, ranks, steps, links)
-    } else {
-      prove every grown: Forest {
-        if grown.explains(ranks, steps, links) { is_enough(order, reserve) }
-      } by {
-        least.forest_suits(numbers, grown, ranks, steps, links)
-        naming.schedules_agree(numbers, grown.draft, steps, chains, links)
-        least.best_first_wins(order, numbers, other, theirs, reserve, grown, ranks, steps, links)
-      }
-    }
-  }
-}
-
-proof fn no_order_beats_the_search(
-  order: [Step],
-  numbers: [Size],
-  least: Int,
-  steps: [Step],
-  chains: [List<Text>],
-  links: Links,
-) {
-  require links.matches(steps, chains), names_are_valid(steps, chains)
-  require is_numbered(order, numbers, steps), runs_from(least, numbers, steps)
-  require is_lower_bound(least, steps, links)
-  claim every other: List<Step> {
-    every reserve: Int {
-      if is_permutation(other, steps)
-          and keeps_chains(other, chains)
-          and is_enough(other, reserve) {
-        is_enough(order, reserve)
-      }
-    }
-  } by {
-    spec theirs = naming.numbers_of(other, steps)
-    naming.any_order_is_numbered(other, steps, chains, links)
-    search.numbers_run_alike(reserve, other, theirs, steps)
-
-    // The other order can't start below `least`, and this one can start there.
-    prove least <= reserve
   }
 }

@@ -1,6 +1,6 @@
 // What can be said of some steps before the space is known: a plan, and how far off it may be.
 
-import ./floor
+import ./floor { is_floor }
 import ./improve
 import ./joins
 import ./links { Links, chains_join, keeps_chains, names_are_valid }
@@ -64,7 +64,7 @@ pub fn Outlook.of(steps: [Step], chains: [List<Text>]) -> Outlook fails Problem 
     plan.reserve
   } else {
     bound = floor.of(steps, choice.links)
-    proof bound_is_a_floor(bound, steps, chains, choice.links)
+    proof naming.bound_is_a_floor(bound, steps, chains, choice.links)
     Int(bound)
   }
 
@@ -77,35 +77,4 @@ pub fn Outlook.of(steps: [Step], chains: [List<Text>]) -> Outlook fails Problem 
 
   plan.is_known_smallest = plan.reserve == least
   Outlook { plan, floor: least }
-}
-
-// Whether no order that keeps the chains, and ends with any last step, can run with less than this.
-pub spec fn is_floor(amount: Int, steps: [Step], chains: [List<Text>], last: Str?) -> Bool {
-  every other: List<Step> {
-    every reserve: Int {
-      if is_permutation(other, steps)
-          and keeps_chains(other, chains)
-          and runs_last(other, last)
-          and is_enough(other, reserve) {
-        amount <= reserve
-      }
-    }
-  }
-}
-
-proof fn bound_is_a_floor(bound: Int, steps: [Step], chains: [List<Text>], links: Links) {
-  require links.matches(steps, chains), names_are_valid(steps, chains)
-  require is_lower_bound(bound, steps, links)
-  claim every other: List<Step> {
-    every reserve: Int {
-      if is_permutation(other, steps)
-          and keeps_chains(other, chains)
-          and is_enough(other, reserve) {
-        bound <= reserve
-      }
-    }
-  } by {
-    naming.any_order_is_numbered(other, steps, chains, links)
-    search.numbers_run_alike(reserve, other, naming.numbers_of(other, steps), steps)
-  }
 }

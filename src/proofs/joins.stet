@@ -45,3 +45,11 @@ proof fn rest_can_follow(start: [Size], order: [Size], count: Int, links: Links)
 
   if count > 0 { rest_can_follow(start, order, count - 1, links) }
 }
+
+pub proof fn schedules_agree(one: [Size], other: [Size], links: Links) {
+  require never_join(links), is_complete(one, links), is_complete(other, links)
+  claim agree_at_joins(one, other, links)
+
+  pigeonhole_in_range(one, step => step, 0, links.before.size)
+  pigeonhole_in_range(other, step => step, 0, links.before.size)
+}

@@ -5,16 +5,59 @@
 // step can, and so can the pool that's ready after it. Every order starts from the same pool.
 
 import ../block { Block, Rank }
+import ../fuse { are_fused }
+import ../joins { never_join }
 import ../links { Links }
 import ../schedule {
-  agree_at_joins, is_best_first, is_best_next, is_complete, is_held_back, precedes,
+  agree_at_joins, is_best_first, is_best_next, is_complete, is_finished, is_held_back, keeps_links,
+  precedes,
 }
+import ../search { is_lower_bound, runs_from }
 import ../stock { Step, is_enough, is_numbered, level_after }
 import ./forest { Forest, gathered, held_by, is_fused }
 import ./pool { can_run, none_is_before }
 
+// Unless the links join, no order that keeps them can start with less than the best-first one.
+pub proof fn ranking_needs_least(
+  order: [Step],
+  numbers: [Size],
+  reserve: Int,
+  ranks: [Rank],
+  steps: [Step],
+  links: Links,
+) {
+  require links.before.size == steps.size, never_join(links)
+  require are_fused(ranks, steps, links), is_best_first(numbers, links, ranks)
+  require keeps_links(numbers, links), is_finished(numbers, links)
+  require is_numbered(order, numbers, steps), not is_enough(order, reserve - 1)
+  claim is_lower_bound(reserve, steps, links)
+
+  prove every theirs: List<Size> {
+    every level: i128 {
+      if is_complete(theirs, links) and runs_from(level, theirs, steps) { is_enough(order, level) }
+    }
+  } by {
+    spec other = theirs.map(number => steps[number])
+    search.numbers_run_alike(level, other, theirs, steps)
+    schedule.reaches_as_far(numbers, theirs, theirs.size, links)
+    if links.is_empty() {
+      spec bare = forest.unfused(steps)
+      forest.unfused_is_whole(ranks, steps, links)
+      best_first_wins(order, numbers, other, theirs, level, bare, ranks, steps, links)
+    } else {
+      prove every grown: Forest {
+        if grown.explains(ranks, steps, links) { is_enough(order, level) }
+      } by {
+        forest_suits(numbers, grown, ranks, steps, links)
+        joins.schedules_agree(numbers, grown.draft, links)
+        best_first_wins(order, numbers, other, theirs, level, grown, ranks, steps, links)
+      }
+    }
+  }
+}
+
 // A reserve that's enough for any order that keeps the links is enough for the best-first one.
-pub proof fn best_first_wins(
+proof fn best_first_wins(
   order: [Step],
   numbers: [Size],
   other: [Step],
@@ -36,7 +79,7 @@ pub proof fn best_first_wins(
 }
 
 // Whether nothing holds a step back once its owner has run. That's so unless chains join.
-pub spec fn owners_go_last(order: [Size], owners: [Size?], links: Links) -> Bool {
+spec fn owners_go_last(order: [Size], owners: [Size?], links: Links) -> Bool {
   every at in 0..order.size {
     every step, owner in owners {
       if is_released(owner, order[..at]) { not is_held_back(step, links, order[..at]) }
@@ -45,13 +88,7 @@ pub spec fn owners_go_last(order: [Size], owners: [Size?], links: Links) -> Bool
 }
 
 // A step's owner is the last before it in the draft, and so in any order that agrees with that.
-pub proof fn forest_suits(
-  order: [Size],
-  grown: Forest,
-  ranks: [Rank],
-  steps: [Step],
-  links: Links,
-) {
+proof fn forest_suits(order: [Size], grown: Forest, ranks: [Rank], steps: [Step], links: Links) {
   require grown.explains(ranks, steps, links), is_complete(order, links)
   require links.before.size == steps.size, steps.size > 0
   claim grown.is_whole(ranks, steps, links) and is_complete(grown.draft, links)

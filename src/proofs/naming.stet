@@ -2,14 +2,14 @@
 // caller's steps and chains.
 
 import ../block { Block, Rank }
+import ../floor { is_floor }
 import ../joins { always_precedes, never_join }
 import ../links {
   Links, can_run_before, chains_join, chains_only_branch, keeps_chains, share_a_follower,
 }
-import ../schedule {
-  agree_at_joins, is_best_first, is_best_next, is_complete, is_finished, keeps_links, precedes,
-}
-import ../stock { Step, is_numbered, keeps_ties, puts_helpful_first, runs_before }
+import ../schedule { is_best_first, is_best_next, is_complete, is_finished, keeps_links, precedes }
+import ../search { is_lower_bound }
+import ../stock { Step, is_enough, is_numbered, keeps_ties, puts_helpful_first, runs_before }
 
 pub proof fn has_every_step(order: [Step], numbers: [Size], steps: [Step]) {
   require is_numbered(order, numbers, steps), numbers.all_distinct(number => number)
@@ -58,18 +58,13 @@ pub proof fn chains_are_kept(
 }
 
 // The numbers of some steps, in a caller's own order.
-pub spec fn numbers_of(order: [Step], steps: [Step]) -> [Size] {
+spec fn numbers_of(order: [Step], steps: [Step]) -> [Size] {
   require steps.size <= 1 << 56
 
   order.map(step => steps.find(step) else 0)
 }
 
-pub proof fn any_order_is_numbered(
-  order: [Step],
-  steps: [Step],
-  chains: [List<Text>],
-  links: Links,
-) {
+proof fn any_order_is_numbered(order: [Step], steps: [Step], chains: [List<Text>], links: Links) {
   spec numbers = numbers_of(order, steps)
 
   require links.matches(steps, chains), steps.all_distinct(step => step.name)
@@ -80,24 +75,23 @@ pub proof fn any_order_is_numbered(
   permutation_distinct(order, steps, step => step.name)
 }
 
-pub proof fn schedules_agree(
-  one: [Size],
-  other: [Size],
-  steps: [Step],
-  chains: [List<Text>],
-  links: Links,
-) {
-  require links.matches(steps, chains), not chains_join(steps, chains)
-  require is_complete(one, links), is_complete(other, links)
-  claim agree_at_joins(one, other, links)
+// What's a lower bound for every schedule is a floor for every order that a caller could give.
+pub proof fn bound_is_a_floor(bound: Int, steps: [Step], chains: [List<Text>], links: Links) {
+  require links.matches(steps, chains), steps.all_distinct(step => step.name)
+  require is_lower_bound(bound, steps, links)
+  claim is_floor(bound, steps, chains, none)
 
-  prove every step in 0..steps.size {
-    every a in links.before[step] {
-      every b in links.before[step] { not (precedes(one, a, b) and precedes(other, b, a)) }
+  prove every other: List<Step> {
+    every reserve: Int {
+      if is_permutation(other, steps)
+          and keeps_chains(other, chains)
+          and is_enough(other, reserve) {
+        bound <= reserve
+      }
     }
   } by {
-    schedule_is_an_order(one, a, b, steps, chains, links)
-    schedule_is_an_order(other, b, a, steps, chains, links)
+    any_order_is_numbered(other, steps, chains, links)
+    search.numbers_run_alike(reserve, other, numbers_of(other, steps), steps)
   }
 }
 
