@@ -9,7 +9,7 @@ import ./src/links {
   any_links, chains_join, chains_only_branch, has_name, is_cycle, is_repeated, is_unknown,
   keeps_chains, names_are_valid,
 }
-import ./src/ordering { best_orders_fit, needs_least }
+import ./src/ordering { Quick, best_orders_fit, needs_least }
 import ./src/outlook { Outlook }
 import ./src/problem
 import ./src/progress {
@@ -103,11 +103,11 @@ pub fn plan(steps: [Step], chains: [List<Text>] = [], last: Str? = none) -> Plan
 
   // Searching does no harm. It gets no input refused, and the order that's found without it only
   // gives way to one of at most 20 steps that needs less, and the least of all.
-  claim if last is none and ordering.quick(steps, chains) returns quick {
+  claim if last is none and Quick.of(steps, chains) returns quick {
     if fits_in_ints(quick.order) { succeeds }
   }
 
-  claim if last is none and ordering.quick(steps, chains) returns quick {
+  claim if last is none and Quick.of(steps, chains) returns quick {
     if succeeds and result.order != quick.order {
       steps.size <= 20 and result.is_known_smallest and not is_enough(quick.order, result.reserve)
     }
@@ -147,8 +147,8 @@ pub fn plan(steps: [Step], chains: [List<Text>] = [], last: Str? = none) -> Plan
 
   // Amounts are refused exactly when the reserve or a level of the chosen order doesn't fit.
   claim if last is none and ordering.choose(steps, chains) returns choice {
-    if fits_in_ints(choice.order) {
-      succeeds and result.order == choice.order
+    if fits_in_ints(choice.order()) {
+      succeeds and result.order == choice.order()
     } else {
       fails :too_large
     }
@@ -165,9 +165,9 @@ pub fn plan(steps: [Step], chains: [List<Text>] = [], last: Str? = none) -> Plan
   claim if last is not none and progress.left_after(steps, chains, [], last) returns left {
     left.last is some(step)
       and if ordering.choose(left.steps, left.chains) returns choice
-          and ordering.quick(left.steps, left.chains) returns quick {
-            if fits_in_ints(first_to_fit(choice.order, quick.order, step)) {
-              succeeds and result.order == first_to_fit(choice.order, quick.order, step)
+          and Quick.of(left.steps, left.chains) returns quick {
+            if fits_in_ints(first_to_fit(choice.order(), quick.order, step)) {
+              succeeds and result.order == first_to_fit(choice.order(), quick.order, step)
             } else {
               fails :too_large
             }
@@ -176,7 +176,7 @@ pub fn plan(steps: [Step], chains: [List<Text>] = [], last: Str? = none) -> Plan
 
   // So searching still does no harm. It gets no input refused, and makes no plan need more.
   claim if last is not none and progress.left_after(steps, chains, [], last) returns left {
-    if left.last is some(step) and ordering.quick(left.steps, left.chains) returns quick {
+    if left.last is some(step) and Quick.of(left.steps, left.chains) returns quick {
       (if fits_in_ints(quick.order + [step]) { succeeds }) and every reserve: Int {
         if succeeds and is_enough(quick.order + [step], reserve) { result.reserve <= reserve }
       }
@@ -195,7 +195,7 @@ pub fn plan(steps: [Step], chains: [List<Text>] = [], last: Str? = none) -> Plan
         and ordering.choose(left.steps, left.chains) returns choice {
       result.is_known_smallest
         == (result.reserve == needed_for(step, left.steps)
-          or (choice.is_known_smallest and result.reserve == report.reserve_of(choice.order)))
+          or (choice.is_known_smallest and result.reserve == report.reserve_of(choice.order())))
     }
   }
 
@@ -215,7 +215,7 @@ pub fn plan(steps: [Step], chains: [List<Text>] = [], last: Str? = none) -> Plan
   }
 
   choice = ordering.choose(steps, chains)
-  Plan { ..report.measure(choice.order), is_known_smallest: choice.is_known_smallest }
+  Plan { ..report.measure(choice.order()), is_known_smallest: choice.is_known_smallest }
 }
 
 // Tells whether the steps can run in the space that there is now, and if not, how much to free.
@@ -303,7 +303,7 @@ pub fn assess(
   claim if progress.left_after(steps, chains, done, last) returns left and left.last is some(step) {
     if succeeds
         and Outlook.of(left.steps, left.chains) returns before
-        and ordering.quick(left.steps, left.chains) returns quick {
+        and Quick.of(left.steps, left.chains) returns quick {
       result.plan.order == first_to_fit(before.plan.order, quick.order, step)
         and result.floor == max(before.floor, needed_for(step, left.steps))
     }

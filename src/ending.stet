@@ -7,7 +7,7 @@ import ./floor { is_floor }
 import ./links {
   can_run_before, chains_join, chains_only_branch, keeps_chains, names_are_valid, share_a_follower,
 }
-import ./ordering { best_orders_fit, needs_least }
+import ./ordering { Quick, best_orders_fit, needs_least }
 import ./outlook { Outlook }
 import ./problem { Problem }
 import ./progress { has_an_order, is_split }
@@ -50,16 +50,16 @@ pub fn plan(others: [Step], chains: [List<Text>], last: Step) -> Plan fails Prob
 
   claim if is_valid and fails { fails :too_large }
   claim if ordering.choose(others, chains) returns choice
-      and ordering.quick(others, chains) returns quick {
-    if fits_in_ints(first_to_fit(choice.order, quick.order, last)) {
-      succeeds and result.order == first_to_fit(choice.order, quick.order, last)
+      and Quick.of(others, chains) returns quick {
+    if fits_in_ints(first_to_fit(choice.order(), quick.order, last)) {
+      succeeds and result.order == first_to_fit(choice.order(), quick.order, last)
     } else {
       fails
     }
   }
 
   claim every reserve: Int {
-    if ordering.quick(others, chains) returns quick
+    if Quick.of(others, chains) returns quick
         and succeeds
         and is_enough(quick.order + [last], reserve) {
       result.reserve <= reserve
@@ -70,7 +70,7 @@ pub fn plan(others: [Step], chains: [List<Text>], last: Step) -> Plan fails Prob
     if succeeds {
       result.is_known_smallest
         == (result.reserve == needed_for(last, others)
-          or (choice.is_known_smallest and result.reserve == report.reserve_of(choice.order)))
+          or (choice.is_known_smallest and result.reserve == report.reserve_of(choice.order())))
     }
   }
 
@@ -79,8 +79,8 @@ pub fn plan(others: [Step], chains: [List<Text>], last: Step) -> Plan fails Prob
 
   choice = ordering.choose(others, chains)
   proof last_adds_its_need(others, last)
-  others_need = report.reserve_of(choice.order)
-  var whole = measure_whole(choice.order, others, chains, last)
+  others_need = report.reserve_of(choice.order())
+  var whole = measure_whole(choice.order(), others, chains, last)
 
   // The whole needs what the others' order does, or what the last step does. That order is the
   // chosen one, or else a quick one that needs more.
@@ -89,22 +89,22 @@ pub fn plan(others: [Step], chains: [List<Text>], last: Step) -> Plan fails Prob
   proof adds_its_need(front, others, last)
   prove whole.reserve == needed_for(last, others) or not is_enough(front, whole.reserve - 1)
   prove is_enough(front, needed_for(last, others)) == (whole.reserve == needed_for(last, others))
-  prove ordering.quick(others, chains) returns _
-  proof if ordering.quick(others, chains) returns quick {
-    prove front == choice.order or front == quick.order
+  prove Quick.of(others, chains) returns _
+  proof if Quick.of(others, chains) returns quick {
+    prove front == choice.order() or front == quick.order
     prove is_permutation(quick.order, others)
-    prove choice.order == quick.order
+    prove choice.order() == quick.order
       or (choice.is_known_smallest and not is_enough(quick.order, others_need))
-    prove if not chains_join(others, chains) { choice.order == quick.order }
+    prove if not chains_join(others, chains) { choice.order() == quick.order }
     adds_its_need(quick.order, others, last)
     prove every reserve: Int {
       if is_enough(quick.order, reserve) { is_enough(front, reserve) }
     }
   }
 
-  prove front == choice.order or (choice.is_known_smallest and not is_enough(front, others_need))
-  prove is_enough(choice.order, whole.reserve) and others_need <= whole.reserve
-  prove front == choice.order or not needs_least(front, others, chains, none)
+  prove front == choice.order() or (choice.is_known_smallest and not is_enough(front, others_need))
+  prove is_enough(choice.order(), whole.reserve) and others_need <= whole.reserve
+  prove front == choice.order() or not needs_least(front, others, chains, none)
   prove if not chains_join(others, chains) { needs_least(front, others, chains, none) }
   proof if chains_only_branch(others, chains) { naming.branches_never_join(others, chains) }
   prove if whole.reserve != needed_for(last, others) and choice.is_known_smallest {
@@ -140,8 +140,7 @@ pub fn outlook(others: [Step], chains: [List<Text>], last: Step) -> Outlook fail
   }
 
   claim if is_valid and fails { fails :too_large }
-  claim if Outlook.of(others, chains) returns before
-      and ordering.quick(others, chains) returns quick {
+  claim if Outlook.of(others, chains) returns before and Quick.of(others, chains) returns quick {
     if fits_in_ints(first_to_fit(before.plan.order, quick.order, last)) {
       succeeds and result.plan.order == first_to_fit(before.plan.order, quick.order, last)
     } else {
@@ -176,10 +175,10 @@ pub fn outlook(others: [Step], chains: [List<Text>], last: Step) -> Outlook fail
   var whole = measure_whole(before.plan.order, others, chains, last)
   proof if plan(others, chains, last) returns planned
       and ordering.choose(others, chains) returns choice
-      and ordering.quick(others, chains) returns quick {
+      and Quick.of(others, chains) returns quick {
     // `assess` only searches further where `plan` had the quick order.
-    if before.plan.order != choice.order {
-      prove choice.order == quick.order
+    if before.plan.order != choice.order() {
+      prove choice.order() == quick.order
       prove planned.order == quick.order + [last]
       prove is_enough(quick.order, planned.reserve)
       prove is_enough(before.plan.order, planned.reserve)
@@ -190,8 +189,8 @@ pub fn outlook(others: [Step], chains: [List<Text>], last: Step) -> Outlook fail
   prove whole.order == front + [last]
   proof adds_its_need(front, others, last)
   proof adds_its_need(others, others, last)
-  prove ordering.quick(others, chains) returns _
-  proof if ordering.quick(others, chains) returns quick {
+  prove Quick.of(others, chains) returns _
+  proof if Quick.of(others, chains) returns quick {
     prove front == before.plan.order or front == quick.order
 
     // Either way it needs no more than the quick order, which is the best unless chains join.
@@ -231,7 +230,7 @@ fn measure_whole(order: [Step], others: [Step], chains: [List<Text>], last: Step
   claim if fits_in_ints(order + [last]) {
     succeeds and result.order == order + [last]
   } else {
-    ordering.quick(others, chains) returns quick
+    Quick.of(others, chains) returns quick
       and if fits_in_ints(quick.order + [last]) {
         succeeds and result.order == quick.order + [last]
       } else {
@@ -239,9 +238,7 @@ fn measure_whole(order: [Step], others: [Step], chains: [List<Text>], last: Step
       }
   }
 
-  report.measure(order + [last]) catch _ {
-    report.measure(ordering.quick(others, chains).order + [last])
-  }
+  report.measure(order + [last]) catch _ { report.measure(Quick.of(others, chains).order + [last]) }
 }
 
 // What there has to be at the start for the last step to run after all the others' changes.

@@ -1,5 +1,7 @@
 // Chooses the order of the steps, before any level is worked out.
 
+part proofs/ordering
+
 import ./cycle
 import ./fuse
 import ./joins
@@ -15,90 +17,111 @@ import ./schedule { is_complete }
 import ./search { is_lower_bound, runs_from }
 import ./stock { Step, fits_in_ints, is_enough, keeps_ties, puts_helpful_first, runs_last }
 
-// `numbers` and `links` are the quick order's, for a caller that goes on to look further.
-pub data Choice { order: List<Step>, is_known_smallest: Bool, numbers: List<Size>, links: Links }
+// An order that's found without a search.
+pub data Quick {
+  order: List<Step>,
+  // The steps' numbers as ranking ordered them, which keeps `links`. It's another order than
+  // `order` if the one given was better.
+  ranked: List<Size>,
+  links: Links,
+}
 
-// An order that's found without a search. `numbers` is some order that keeps `links`.
-pub data Quick { order: List<Step>, numbers: List<Size>, links: Links }
+// The quick order, and any that a search found to need less.
+pub data Choice { quick: Quick, better: List<Step>?, is_known_smallest: Bool }
+
+pub fn Choice.order(self) -> [Step] {
+  if @better is some(found) { found } else { @quick.order }
+}
+
+// When to work out exactly whether chains join. Otherwise they're taken to, unless they only
+// branch. `plan` only does it to save a search, and `assess` always does, to be sure of its floor.
+pub type JoinCheck = before_a_search | always
 
 // Takes the quick order, unless there are few enough steps to search and that finds a better one.
-pub fn choose(steps: [Step], chains: [List<Text>]) -> Choice fails Problem {
+pub fn choose(steps: [Step], chains: [List<Text>], check: JoinCheck = :before_a_search) -> Choice
+    fails Problem {
   claim if succeeds {
-    is_permutation(result.order, steps) and keeps_chains(result.order, chains)
-  }
-
-  claim if succeeds {
-    result.links.matches(steps, chains) and is_complete(result.numbers, result.links)
+    is_permutation(result.order(), steps) and keeps_chains(result.order(), chains)
   }
 
   claim if succeeds and (result.is_known_smallest or not chains_join(steps, chains)) {
-    needs_least(result.order, steps, chains, none)
+    needs_least(result.order(), steps, chains, none)
   }
 
   claim if succeeds and chains_only_branch(steps, chains) { result.is_known_smallest }
-  claim if succeeds and steps.size <= 20 and not result.is_known_smallest {
-    not best_orders_fit(steps, chains, none)
-      and not (fits_in_ints(result.order) and needs_least(result.order, steps, chains, none))
+  claim if succeeds and check == :always and not chains_join(steps, chains) {
+    result.is_known_smallest
   }
 
-  claim if succeeds { quick(steps, chains) returns _ }
-  claim if quick(steps, chains) returns first {
-    succeeds
-      and (result.order == first.order
-        or (steps.size <= 20
-          and result.is_known_smallest
-          and report.improves_on(result.order, first.order)))
+  claim if succeeds and steps.size <= 20 and not result.is_known_smallest {
+    not best_orders_fit(steps, chains, none)
+      and not (fits_in_ints(result.order()) and needs_least(result.order(), steps, chains, none))
+  }
+
+  claim if Quick.of(steps, chains) returns quick {
+    succeeds and identical(result.quick, quick)
+  } else {
+    fails
+  }
+
+  claim if succeeds and result.better is some(order) {
+    steps.size <= 20 and result.is_known_smallest and report.improves_on(order, result.quick.order)
   }
 
   claim never panics
   claim terminates
 
-  Quick { order, numbers, links } = quick(steps, chains)
-  proof naming.branches_are_seen(steps, chains, links)
-  if joins.only_branch(links) {
-    proof naming.branches_never_join(steps, chains)
-    return Choice { order, is_known_smallest: true, numbers, links }
+  quick = Quick.of(steps, chains)
+  can_search = steps.size <= search.max_steps
+  may_join = not joins.only_branch(quick.links)
+    and (not (can_search or check == :always) or joins.exist(quick.links, quick.ranked))
+  proof naming.branches_are_seen(steps, chains, quick.links)
+  proof naming.joins_are_seen(steps, chains, quick.links)
+  if not (may_join and can_search) {
+    return Choice { quick, better: none, is_known_smallest: not may_join }
   }
 
-  if steps.size > search.max_steps {
-    return Choice { order, is_known_smallest: false, numbers, links }
-  }
+  best = best_order(steps, chains, quick.links)
+  is_better = report.improves_on(best, quick.order)
 
-  if not joins.exist(links, numbers) {
-    proof naming.joins_are_seen(steps, chains, links)
-    return Choice { order, is_known_smallest: true, numbers, links }
-  }
+  // If the best order needs less and isn't better, it's too large for a Plan.
+  is_known_smallest = is_better or not report.needs_less(best, quick.order)
+  prove is_known_smallest or not fits_in_ints(best)
+  Choice { quick, better: if is_better { best } else { none }, is_known_smallest }
+}
 
-  found = search.best_order(steps, links)
-  best = found.map(number => steps[number])
-  proof naming.complete_order_is_valid(best, found, steps, chains, links)
+// Searches all the orders of a few steps.
+fn best_order(steps: [Step], chains: [List<Text>], links: Links) -> List<Step> {
+  proved require steps.size <= search.max_steps, steps.all_distinct(step => step.name)
+  proved require links.matches(steps, chains), any valid: List<Size> { is_complete(valid, links) }
+  claim is_permutation(result, steps) and keeps_chains(result, chains)
+  claim needs_least(result, steps, chains, none)
+  claim never panics
+  claim terminates
+
+  numbers = search.best_order(steps, links)
+  best = numbers.map(number => steps[number])
+  proof naming.complete_order_is_valid(best, numbers, steps, chains, links)
   prove every bound: i128 {
-    if runs_from(bound, found, steps) and is_lower_bound(bound, steps, links) {
+    if runs_from(bound, numbers, steps) and is_lower_bound(bound, steps, links) {
       needs_least(best, steps, chains, none)
     }
   } by {
     naming.bound_is_a_floor(bound, steps, chains, links)
-    search.numbers_run_alike(bound, best, found, steps)
+    search.numbers_run_alike(bound, best, numbers, steps)
   }
 
-  if report.improves_on(best, order) {
-    return Choice { order: best, is_known_smallest: true, numbers, links }
-  }
-
-  // Either the quick order is as good, or the best one is too large for a Plan.
-  is_known_smallest = not report.needs_less(best, order)
-  prove is_known_smallest or not fits_in_ints(best)
-  Choice { order, is_known_smallest, numbers, links }
+  best
 }
 
 // Orders any number of steps by their ranks. `plan` in headroom.stet says what these claims mean.
-pub fn quick(steps: [Step], chains: [List<Text>]) -> Quick fails Problem {
+pub fn Quick.of(steps: [Step], chains: [List<Text>]) -> Quick fails Problem {
   claim if succeeds {
     is_permutation(result.order, steps) and keeps_chains(result.order, chains)
   }
 
   claim if succeeds {
-    result.links.matches(steps, chains) and is_complete(result.numbers, result.links)
+    result.links.matches(steps, chains) and is_complete(result.ranked, result.links)
   }
 
   claim if succeeds and not chains_join(steps, chains) {
@@ -132,30 +155,30 @@ pub fn quick(steps: [Step], chains: [List<Text>]) -> Quick fails Problem {
 
   links = Links.of(steps, chains)
   ranks = fuse.ranks(steps, links)
-  numbers = schedule.best_first(links, ranks)
-  cycle.refuse_any(steps, chains, links, numbers)
+  ranked = schedule.best_first(links, ranks)
+  cycle.refuse_any(steps, chains, links, ranked)
 
-  order = numbers.map(number => steps[number])
-  proof naming.has_every_step(order, numbers, steps)
+  order = ranked.map(number => steps[number])
+  proof naming.has_every_step(order, ranked, steps)
   proof if chains.is_empty() {
     naming.no_chains_make_no_links(steps, chains, links)
-    naming.free_steps_go_by_rank(order, numbers, steps, links, ranks)
+    naming.free_steps_go_by_rank(order, ranked, steps, links, ranks)
   }
 
   proof if not chains_join(steps, chains) {
     spec reserve = report.reserve_of(order)
     naming.joins_are_seen(steps, chains, links)
-    least.ranking_needs_least(order, numbers, reserve, ranks, steps, links)
+    least.ranking_needs_least(order, ranked, reserve, ranks, steps, links)
     naming.bound_is_a_floor(reserve, steps, chains, links)
     prove needs_least(order, steps, chains, none)
   }
 
   // Where chains join, fusing can miss the best order, and the caller may have given a better one.
   if links.all_go_forward() and report.improves_on(steps, order) {
-    return Quick { order: steps, numbers, links }
+    return Quick { order: steps, ranked, links }
   }
 
-  Quick { order, numbers, links }
+  Quick { order, ranked, links }
 }
 
 // Whether a reserve that's enough for any order that keeps the chains is enough for this one. Here

@@ -2,9 +2,8 @@
 
 import ./floor { is_floor }
 import ./improve
-import ./joins
 import ./links { Links, chains_join, keeps_chains, names_are_valid }
-import ./ordering
+import ./ordering { Quick }
 import ./problem { Problem }
 import ./proofs/naming
 import ./report { Plan }
@@ -29,12 +28,12 @@ pub fn Outlook.of(steps: [Step], chains: [List<Text>]) -> Outlook fails Problem 
   }
 
   claim if ordering.choose(steps, chains) returns choice {
-    if fits_in_ints(choice.order) { succeeds } else { fails :too_large }
+    if fits_in_ints(choice.order()) { succeeds } else { fails :too_large }
   }
 
   claim if ordering.choose(steps, chains) returns choice {
-    if succeeds and result.plan.order != choice.order {
-      steps.size > 20 and not is_enough(choice.order, result.plan.reserve)
+    if succeeds and result.plan.order != choice.order() {
+      steps.size > 20 and not is_enough(choice.order(), result.plan.reserve)
     }
   }
 
@@ -44,9 +43,7 @@ pub fn Outlook.of(steps: [Step], chains: [List<Text>]) -> Outlook fails Problem 
 
   claim if succeeds and not chains_join(steps, chains) { result.plan.is_known_smallest }
   claim every reserve: Int {
-    if ordering.quick(steps, chains) returns quick
-        and succeeds
-        and is_enough(quick.order, reserve) {
+    if Quick.of(steps, chains) returns quick and succeeds and is_enough(quick.order, reserve) {
       is_enough(result.plan.order, reserve)
     }
   }
@@ -55,26 +52,25 @@ pub fn Outlook.of(steps: [Step], chains: [List<Text>]) -> Outlook fails Problem 
   claim never panics
   claim terminates
 
-  choice = ordering.choose(steps, chains)
-  var plan = report.measure(choice.order)
-
-  // The quick order is the best unless chains join, which `choose` only works out for a few steps.
-  proof naming.joins_are_seen(steps, chains, choice.links)
-  least = if choice.is_known_smallest or not joins.exist(choice.links, choice.numbers) {
+  choice = ordering.choose(steps, chains, :always)
+  proof ordering.checking_keeps_the_order(steps, chains)
+  Quick { ranked, links, .. } = choice.quick
+  var plan = report.measure(choice.order())
+  floor = if choice.is_known_smallest {
     plan.reserve
   } else {
-    bound = floor.of(steps, choice.links)
-    proof naming.bound_is_a_floor(bound, steps, chains, choice.links)
+    bound = floor.of(steps, links)
+    proof naming.bound_is_a_floor(bound, steps, chains, links)
     Int(bound)
   }
 
-  if plan.reserve > least and search.max_steps < steps.size <= improve.max_steps {
-    numbers = improve.better_order(steps, choice.links, choice.numbers, least)
+  if plan.reserve > floor and search.max_steps < steps.size <= improve.max_steps {
+    numbers = improve.better_order(steps, links, ranked, floor)
     order = numbers.map(number => steps[number])
-    proof naming.complete_order_is_valid(order, numbers, steps, chains, choice.links)
+    proof naming.complete_order_is_valid(order, numbers, steps, chains, links)
     if report.improves_on(order, plan.order) { plan = report.measure(order) }
   }
 
-  plan.is_known_smallest = plan.reserve == least
-  Outlook { plan, floor: least }
+  plan.is_known_smallest = plan.reserve == floor
+  Outlook { plan, floor }
 }
