@@ -75,6 +75,7 @@ fn shaken(take order: List<Size>, pulls: Int, view: View, edit rng: random.Rng) 
 fn pull_last(edit stretch: [Size], view: View) {
   proved require stretch.size > 0, are_below(stretch, view.blocks.size)
   claim is_permutation(stretch, old stretch)
+  claim never panics
 
   var is_pulled = List.filled(view.blocks.size, false)
   is_pulled[stretch[stretch.size - 1]] = true
@@ -83,7 +84,10 @@ fn pull_last(edit stretch: [Size], view: View) {
     for earlier in view.waits_for[step] { is_pulled[earlier] = true }
   }
 
-  stretch.sort_by(step => not is_pulled[step])
+  // `sort_by` would do, but its claims are only assumed, and those of `assess` would rest on them.
+  moved = stretch.filter(step => is_pulled[step]) + stretch.filter(step => not is_pulled[step])
+  prove is_permutation(moved, stretch)
+  stretch.copy_from(moved)
 }
 
 // An order that keeps the links comes back as it is. The schedule keeps them whatever it's given,
