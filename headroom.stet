@@ -5,16 +5,17 @@ pub module
 
 import ./src/ending { first_to_fit, needed_for }
 import ./src/floor { is_floor }
+import ./src/input
+import ./src/last_step { can_be_last }
+import ./src/leaving { Left, steps_left }
 import ./src/links {
-  any_links, chains_join, chains_only_branch, has_name, is_cycle, is_repeated, is_unknown,
-  keeps_chains, names_are_valid,
+  any_links, are_known, chains_join, chains_only_branch, has_an_order, has_name, is_cycle, is_known,
+  is_repeated, is_unknown, keeps_chains, names_are_valid,
 }
 import ./src/ordering { Quick, best_orders_fit, needs_least }
 import ./src/outlook { Outlook }
 import ./src/problem
-import ./src/progress {
-  are_known, can_be_last, has_an_order, is_known, is_real_progress, is_too_soon, steps_left,
-}
+import ./src/progress { is_real_progress, is_too_soon }
 import ./src/proofs/resuming
 import ./src/report
 import ./src/stock {
@@ -162,37 +163,32 @@ pub fn plan(steps: [Step], chains: [List<Text>] = [], last: Str? = none) -> Plan
 
   // With a last step, the others have the order that's chosen for them alone. Only if the whole is
   // then too large for Ints do they have their quick order, and only if that is too is it refused.
-  claim if last is not none and progress.left_after(steps, chains, [], last) returns left {
-    left.last is some(step)
-      and if ordering.choose(left.steps, left.chains) returns choice
-          and Quick.of(left.steps, left.chains) returns quick {
-            if fits_in_ints(first_to_fit(choice.order(), quick.order, step)) {
-              succeeds and result.order == first_to_fit(choice.order(), quick.order, step)
-            } else {
-              fails :too_large
-            }
-          }
+  claim if last is some(name) and input.split(steps, chains, name) returns (left, step) {
+    if ordering.choose(left.steps, left.chains) returns choice
+        and Quick.of(left.steps, left.chains) returns quick {
+      if fits_in_ints(first_to_fit(choice.order(), quick.order, step)) {
+        succeeds and result.order == first_to_fit(choice.order(), quick.order, step)
+      } else {
+        fails :too_large
+      }
+    }
   }
 
   // So searching still does no harm. It gets no input refused, and makes no plan need more.
-  claim if last is not none and progress.left_after(steps, chains, [], last) returns left {
-    if left.last is some(step) and Quick.of(left.steps, left.chains) returns quick {
+  claim if last is some(name) and input.split(steps, chains, name) returns (left, step) {
+    if Quick.of(left.steps, left.chains) returns quick {
       (if fits_in_ints(quick.order + [step]) { succeeds }) and every reserve: Int {
         if succeeds and is_enough(quick.order + [step], reserve) { result.reserve <= reserve }
       }
     }
   }
 
-  claim if fails :too_large and last is not none {
-    progress.left_after(steps, chains, [], last) succeeds
-  }
+  claim if fails :too_large and last is some(name) { input.split(steps, chains, name) succeeds }
 
   // It then says that it's the smallest if the last step has nothing to spare, or if the others'
   // plan would say so, and no more is needed than for that.
-  claim if last is not none and progress.left_after(steps, chains, [], last) returns left {
-    if succeeds
-        and left.last is some(step)
-        and ordering.choose(left.steps, left.chains) returns choice {
+  claim if last is some(name) and input.split(steps, chains, name) returns (left, step) {
+    if succeeds and ordering.choose(left.steps, left.chains) returns choice {
       result.is_known_smallest
         == (result.reserve == needed_for(step, left.steps)
           or (choice.is_known_smallest and result.reserve == report.reserve_of(choice.order())))
@@ -204,13 +200,11 @@ pub fn plan(steps: [Step], chains: [List<Text>] = [], last: Str? = none) -> Plan
   claim never panics
   claim terminates
 
-  if last is not none {
-    left = progress.left_after(steps, chains, [], last)
-    step = left.last else panic("no step is done")
-
-    // With none done, every step is left. The proofs are much slower without this.
-    prove steps_left(steps, []) == steps
-    proof ending.carries_over(steps, chains, left.steps, left.chains, step)
+  if last is some(name) {
+    (left, step) = input.split(steps, chains, name)
+    proof ending.carries_over(steps, chains, left, step)
+    proof leaving.chains_are_alike(left, [name], steps, chains)
+    proof leaving.adds_no_join([name], steps, chains)
     return ending.plan(left.steps, left.chains, step)
   }
 
@@ -287,7 +281,7 @@ pub fn assess(
   claim if succeeds { result.verdict.is_right(result.plan, result.floor, space) }
 
   // The order is `plan`'s for what's left unless it needs less, and what `plan` knows isn't lost.
-  claim if progress.left_after(steps, chains, done, last) returns left and left.last is none {
+  claim if input.left_after(steps, chains, done, last) returns (left, none) {
     if plan(left.steps, left.chains) returns planned {
       if succeeds {
         (result.plan.order == planned.order or result.plan.reserve < planned.reserve)
@@ -300,7 +294,7 @@ pub fn assess(
 
   // With a last step, the others have the order and the floor that they'd have alone, except that
   // the last may raise the floor, and that they have their quick order if the whole is too large.
-  claim if progress.left_after(steps, chains, done, last) returns left and left.last is some(step) {
+  claim if input.left_after(steps, chains, done, last) returns (left, some(step)) {
     if succeeds
         and Outlook.of(left.steps, left.chains) returns before
         and Quick.of(left.steps, left.chains) returns quick {
@@ -310,7 +304,7 @@ pub fn assess(
   }
 
   // It still needs no more than `plan` would for what's left.
-  claim if progress.left_after(steps, chains, done, last) returns left and left.last is some(step) {
+  claim if input.left_after(steps, chains, done, last) returns (left, some(step)) {
     if succeeds and ending.plan(left.steps, left.chains, step) returns planned {
       result.plan.reserve <= planned.reserve
     }
@@ -318,8 +312,8 @@ pub fn assess(
 
   // The plan and the floor come from a call that isn't given the space, and the space only gets an
   // input refused if it's enough and leaves a level too large for an Int.
-  claim if progress.left_after(steps, chains, done, last) returns left {
-    if outlook_for(left) returns found {
+  claim if input.left_after(steps, chains, done, last) returns (left, ending_step) {
+    if outlook_for(left, ending_step) returns found {
       if space >= found.plan.reserve and not levels_fit(found.plan.order, space) {
         fails :too_large
       } else {
@@ -330,8 +324,8 @@ pub fn assess(
 
   // Otherwise amounts are only refused if `plan` refuses what's left.
   claim if fails :too_large {
-    progress.left_after(steps, chains, done, last) returns left
-      and (outlook_for(left) succeeds or match left.last {
+    input.left_after(steps, chains, done, last) returns (left, ending_step)
+      and (outlook_for(left, ending_step) succeeds or match ending_step {
         some(step) => ending.plan(left.steps, left.chains, step) fails :too_large
         none => plan(left.steps, left.chains) fails :too_large
       })
@@ -362,27 +356,28 @@ pub fn assess(
   claim never panics
   claim terminates
 
-  left = progress.left_after(steps, chains, done, last)
-  proof if left.last is some(step) {
-    ending.carries_over(to_run, chains, left.steps, left.chains, step)
+  (left, ending_step) = input.left_after(steps, chains, done, last)
+  prove left.steps == others
+  proof if ending_step is some(step) {
+    ending.carries_over(to_run, chains, left, step)
+    leaving.chains_are_alike(left, [step.name], to_run, chains)
+    input.both_are_at_ends(steps, chains, done, step.name)
+    leaving.adds_no_join(done + [step.name], steps, chains)
   } else {
-    progress.chains_are_kept_alike(left.chains, steps, chains, done)
+    leaving.chains_are_alike(left, done, steps, chains)
+    leaving.adds_no_join(done, steps, chains)
     plan_is_only_bettered(left.steps, left.chains)
   }
 
-  prove left.steps == others
-  proof progress.chains_join_alike(others, left.chains, chains)
-  proof resuming.no_join_appears(steps, chains, done)
-  found = outlook_for(left)
+  found = outlook_for(left, ending_step)
   answer = Verdict.of(found.plan, found.floor, space)
   Assessment { plan: found.plan, floor: found.floor, verdict: answer }
 }
 
-fn outlook_for(left: progress.Left) -> Outlook fails Problem {
-  proved require names_are_valid(left.steps, left.chains),
-    progress.has_an_order(left.steps, left.chains)
+fn outlook_for(left: Left, ending_step: Step?) -> Outlook fails Problem {
+  proved require names_are_valid(left.steps, left.chains), has_an_order(left.steps, left.chains)
 
-  match left.last {
+  match ending_step {
     some(step) => ending.outlook(left.steps, left.chains, step)
     none => Outlook.of(left.steps, left.chains)
   }
@@ -405,8 +400,8 @@ pub proof fn freeing_is_enough(
 
   if assess(steps, chains, space, done, last) returns first {
     prove levels_fit(first.plan.order, first.plan.reserve)
-    prove progress.left_after(steps, chains, done, last) returns left
-      and outlook_for(left) returns found
+    prove input.left_after(steps, chains, done, last) returns (left, ending_step)
+      and outlook_for(left, ending_step) returns found
       and found.plan == first.plan
   }
 }

@@ -1,15 +1,30 @@
-// Explains why a schedule left some steps out.
+// Refuses chains that no order can keep, and names a cycle of steps to show why.
 
 part proofs/cycle
 
-import ./links { Links, is_cycle, keeps_chains }
+import ./links { Links, has_an_order, is_cycle, keeps_chains }
 import ./problem { Problem }
 import ./proofs/naming
 import ./schedule { is_finished, keeps_links }
 import ./stock { Step }
 
+// Fails if no order keeps the chains, for a caller that has no use for a schedule.
+internal fn refuse(steps: [Step], chains: [List<Text>], links: Links) fails Problem {
+  proved require links.matches(steps, chains), steps.all_distinct(step => step.name)
+  claim succeeds == has_an_order(steps, chains)
+  claim if fails { fails :cycle(names) and is_cycle(names, chains) }
+  claim never panics
+  claim terminates
+
+  numbers = schedule.any_order(links)
+  refuse_if_short(steps, chains, links, numbers)
+  spec order = numbers.map(number => steps[number])
+  proof naming.has_every_step(order, numbers, steps)
+  proof naming.chains_are_kept(order, numbers, steps, chains, links)
+}
+
 // Fails if the schedule left steps out. The cycle that it names doesn't depend on the ranks.
-internal fn refuse_any(steps: [Step], chains: [List<Text>], links: Links, scheduled: [Size])
+internal fn refuse_if_short(steps: [Step], chains: [List<Text>], links: Links, scheduled: [Size])
     fails Problem {
   proved require links.matches(steps, chains), steps.all_distinct(step => step.name)
   proved require keeps_links(scheduled, links), is_finished(scheduled, links)

@@ -4,16 +4,15 @@
 part proofs/ending
 
 import ./floor { is_floor }
-import ./links {
-  can_run_before, chains_join, chains_only_branch, keeps_chains, names_are_valid, share_a_follower,
-}
+import ./last_step { comes_before }
+import ./leaving { Left }
+import ./links { chains_join, chains_only_branch, has_an_order, keeps_chains, names_are_valid }
 import ./ordering { Quick, best_orders_fit, needs_least }
 import ./outlook { Outlook }
 import ./problem { Problem }
-import ./progress { has_an_order, is_split }
 import ./proofs/naming
 import ./report { Plan }
-import ./stock { Step, demand_of, fits_in_ints, is_enough, level_after, runs_before, runs_last }
+import ./stock { Step, demand_of, fits_in_ints, is_enough, level_after, runs_last }
 
 // Plans the other steps and their chains, and then runs the last.
 pub fn plan(others: [Step], chains: [List<Text>], last: Step) -> Plan fails Problem {

@@ -108,6 +108,39 @@ fn number_names(steps: [Step]) -> Map<Text, Size> fails Problem {
   numbers
 }
 
+// Returns the names as a set, if each is a step's.
+pub fn known_names(names: [Text], steps: [Step]) -> Set<Text> fails Problem {
+  claim succeeds == are_known(names, steps)
+  claim if fails {
+    fails :unknown_step(name) and names.has(name) and not has_name(steps, name)
+  }
+
+  claim if succeeds {
+    every name: Text { result.has(name) == names.has(name) }
+  }
+
+  given = Set.of(names)
+  var unknown = copy given
+  for at, step in steps {
+    invariant every name in names { unknown.has(name) == not has_name(steps[..at], name) }
+
+    unknown.swap_remove(step.name)
+  }
+
+  if names.first_where(name => unknown.has(name)) is some(name) { fail :unknown_step(name) }
+  given
+}
+
+pub fn step_named(name: Str, steps: [Step]) -> Step fails Problem {
+  claim if has_name(steps, name) {
+    succeeds and result.name == name and steps.has(result)
+  } else {
+    fails :unknown_step(unknown) and unknown == name
+  }
+
+  steps.first_where(step => step.name == name) else fail :unknown_step(name)
+}
+
 // Whether each step has a name of its own, and the chains have only those names.
 pub spec fn names_are_valid(steps: [Step], chains: [List<Text>]) -> Bool {
   steps.all_distinct(step => step.name) and every chain in chains {
@@ -129,6 +162,14 @@ pub spec fn has_name(steps: [Step], name: Text) -> Bool {
   any step in steps { step.name == name }
 }
 
+pub spec fn are_known(names: [Text], steps: [Step]) -> Bool {
+  every name in names { has_name(steps, name) }
+}
+
+pub spec fn is_known(last: Str?, steps: [Step]) -> Bool {
+  if last is some(name) { has_name(steps, name) }
+}
+
 // Whether each step comes after any that a chain has just before it.
 pub spec fn keeps_chains(order: [Step], chains: [List<Text>]) -> Bool {
   every a in 0..order.size {
@@ -136,6 +177,14 @@ pub spec fn keeps_chains(order: [Step], chains: [List<Text>]) -> Bool {
       if any_links(chains, order[a].name, order[b].name) { a < b }
     }
   }
+}
+
+pub spec fn has_an_order(steps: [Step], chains: [List<Text>]) -> Bool {
+  any order: List<Step> { is_permutation(order, steps) and keeps_chains(order, chains) }
+}
+
+pub spec fn ends_its_chains(name: Str, chains: [List<Text>]) -> Bool {
+  every next: Text { not any_links(chains, name, next) }
 }
 
 // Whether some step waits for two others that could run in either order.

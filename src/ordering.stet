@@ -58,12 +58,9 @@ pub fn choose(steps: [Step], chains: [List<Text>], check: JoinCheck = :before_a_
       and not (fits_in_ints(result.order()) and needs_least(result.order(), steps, chains, none))
   }
 
-  claim if Quick.of(steps, chains) returns quick {
-    succeeds and identical(result.quick, quick)
-  } else {
-    fails
-  }
+  claim if Quick.of(steps, chains) returns quick { succeeds and identical(result.quick, quick) }
 
+  claim if Quick.of(steps, chains) fails problem { fails same and same == problem }
   claim if succeeds and result.better is some(order) {
     steps.size <= 20 and result.is_known_smallest and report.improves_on(order, result.quick.order)
   }
@@ -156,7 +153,7 @@ pub fn Quick.of(steps: [Step], chains: [List<Text>]) -> Quick fails Problem {
   links = Links.of(steps, chains)
   ranks = fuse.ranks(steps, links)
   ranked = schedule.best_first(links, ranks)
-  cycle.refuse_any(steps, chains, links, ranked)
+  cycle.refuse_if_short(steps, chains, links, ranked)
 
   order = ranked.map(number => steps[number])
   proof naming.has_every_step(order, ranked, steps)

@@ -48,6 +48,15 @@ pub fn Outlook.of(steps: [Step], chains: [List<Text>]) -> Outlook fails Problem 
     }
   }
 
+  claim every reserve: Int {
+    if succeeds
+        and keeps_chains(steps, chains)
+        and fits_in_ints(steps)
+        and is_enough(steps, reserve) {
+      result.plan.reserve <= reserve
+    }
+  }
+
   claim if succeeds or fails :too_large { ordering.choose(steps, chains) succeeds }
   claim never panics
   claim terminates

@@ -74,6 +74,14 @@ pub fn best_first(links: Links, ranks: [Rank]) -> List<Size> {
   order
 }
 
+// Some order that keeps the links. Which steps are left out doesn't depend on the ranks, so this
+// gives them all the same one.
+pub fn any_order(links: Links) -> List<Size> {
+  claim keeps_links(result, links) and is_finished(result, links)
+
+  best_first(links, List.filled(links.before.size, Rank { drains: false, key: 0 }))
+}
+
 fn offer(edit candidates: Heap<Candidate>, steps: [Size], ranks: [Rank]) {
   proved require every step in steps { step < ranks.size }
   proved require is_heap(candidates.items(), goes_first)

@@ -35,41 +35,39 @@ proof fn last_adds_its_need(others: [Step], last: Step) {
 }
 
 // The orders of all the steps that end with the last are just the others' orders, followed by it.
-proof fn is_split_alike(
+proof fn endings_are_alike(
   order: [Step],
   steps: [Step],
   chains: [List<Text>],
-  others: [Step],
-  rests: [List<Text>],
+  left: Left,
   last: Step,
 ) {
-  require is_split(steps, chains, others, rests, last)
+  require comes_before(left, last, steps, chains)
   claim (is_permutation(order, steps)
       and keeps_chains(order, chains)
       and runs_last(order, last.name))
-    == is_ending(order, others, rests, last)
+    == is_ending(order, left.steps, left.chains, last)
 }
 
 proof fn floor_carries_over(
   amount: Int,
   steps: [Step],
   chains: [List<Text>],
-  others: [Step],
-  rests: [List<Text>],
+  left: Left,
   last: Step,
 ) {
-  require is_split(steps, chains, others, rests, last), is_floor(amount, others, rests, none)
+  require comes_before(left, last, steps, chains), is_floor(amount, left.steps, left.chains, none)
   claim every order: List<Step> {
     every reserve: Int {
       if is_permutation(order, steps)
           and keeps_chains(order, chains)
           and runs_last(order, last.name)
           and is_enough(order, reserve) {
-        max(amount, needed_for(last, others)) <= reserve
+        max(amount, needed_for(last, left.steps)) <= reserve
       }
     }
   } by {
-    is_split_alike(order, steps, chains, others, rests, last)
+    endings_are_alike(order, steps, chains, left, last)
   }
 }
 
@@ -78,12 +76,11 @@ proof fn least_carries_over(
   front: [Step],
   steps: [Step],
   chains: [List<Text>],
-  others: [Step],
-  rests: [List<Text>],
+  left: Left,
   last: Step,
 ) {
-  require is_split(steps, chains, others, rests, last)
-  require is_permutation(front, others), needs_least(front, others, rests, none)
+  require comes_before(left, last, steps, chains)
+  require is_permutation(front, left.steps), needs_least(front, left.steps, left.chains, none)
   claim every order: List<Step> {
     every reserve: Int {
       if is_permutation(order, steps)
@@ -94,8 +91,8 @@ proof fn least_carries_over(
       }
     }
   } by {
-    is_split_alike(order, steps, chains, others, rests, last)
-    adds_its_need(front, others, last)
+    endings_are_alike(order, steps, chains, left, last)
+    adds_its_need(front, left.steps, last)
   }
 }
 
@@ -104,145 +101,96 @@ proof fn least_carries_back(
   front: [Step],
   steps: [Step],
   chains: [List<Text>],
-  others: [Step],
-  rests: [List<Text>],
+  left: Left,
   last: Step,
 ) {
   require steps.size <= Size.max_items()
-  require is_split(steps, chains, others, rests, last)
-  require is_permutation(front, others), needs_least(front + [last], steps, chains, last.name)
-  require not is_enough(front, needed_for(last, others)),
-    needed_for(last, others) <= Int.max_value()
+  require comes_before(left, last, steps, chains)
+  require is_permutation(front, left.steps), needs_least(front + [last], steps, chains, last.name)
+  require not is_enough(front, needed_for(last, left.steps)),
+    needed_for(last, left.steps) <= Int.max_value()
   claim every order: List<Step> {
     every reserve: Int {
-      if is_permutation(order, others)
-          and keeps_chains(order, rests)
+      if is_permutation(order, left.steps)
+          and keeps_chains(order, left.chains)
           and is_enough(order, reserve) {
         is_enough(front, reserve)
       }
     }
   } by {
-    is_split_alike(order + [last], steps, chains, others, rests, last)
-    adds_its_need(order, others, last)
-    adds_its_need(front, others, last)
-    spec start = max(reserve, needed_for(last, others))
+    endings_are_alike(order + [last], steps, chains, left, last)
+    adds_its_need(order, left.steps, last)
+    adds_its_need(front, left.steps, last)
+    spec start = max(reserve, needed_for(last, left.steps))
     prove is_enough(order, start)
   }
 }
 
-proof fn no_join_is_added(
-  steps: [Step],
-  chains: [List<Text>],
-  others: [Step],
-  rests: [List<Text>],
-  last: Step,
-) {
+proof fn best_orders_still_fit(steps: [Step], chains: [List<Text>], left: Left, last: Step) {
   require steps.size <= Size.max_items()
-  require is_split(steps, chains, others, rests, last)
-  claim if chains_only_branch(steps, chains) { chains_only_branch(others, rests) }
-  claim if chains_join(others, rests) { chains_join(steps, chains) }
-
-  prove every a in others {
-    every b in others {
-      if share_a_follower(others, rests, a.name, b.name) {
-        share_a_follower(steps, chains, a.name, b.name)
-      }
-    }
-  }
-
-  prove every order: List<Step> {
-    every a: Text {
-      every b: Text {
-        if is_permutation(order, others)
-            and keeps_chains(order, rests)
-            and runs_before(order, a, b) {
-          can_run_before(steps, chains, a, b)
-        }
-      }
-    }
-  } by {
-    is_split_alike(order + [last], steps, chains, others, rests, last)
-  }
-}
-
-proof fn best_orders_still_fit(
-  steps: [Step],
-  chains: [List<Text>],
-  others: [Step],
-  rests: [List<Text>],
-  last: Step,
-) {
-  require steps.size <= Size.max_items()
-  require is_split(steps, chains, others, rests, last), best_orders_fit(steps, chains, last.name)
+  require comes_before(left, last, steps, chains), best_orders_fit(steps, chains, last.name)
   claim every order: List<Step> {
-    if is_permutation(order, others)
-        and keeps_chains(order, rests)
-        and needs_least(order, others, rests, none) {
+    if is_permutation(order, left.steps)
+        and keeps_chains(order, left.chains)
+        and needs_least(order, left.steps, left.chains, none) {
       fits_in_ints(order + [last]) and fits_in_ints(order)
     }
   } by {
-    is_split_alike(order + [last], steps, chains, others, rests, last)
-    least_carries_over(order, steps, chains, others, rests, last)
-    adds_its_need(order, others, last)
+    endings_are_alike(order + [last], steps, chains, left, last)
+    least_carries_over(order, steps, chains, left, last)
+    adds_its_need(order, left.steps, last)
   }
 }
 
 // All that `plan` and `assess` need, to say of the whole what this module says of the others.
-pub proof fn carries_over(
-  steps: [Step],
-  chains: [List<Text>],
-  others: [Step],
-  rests: [List<Text>],
-  last: Step,
-) {
+pub proof fn carries_over(steps: [Step], chains: [List<Text>], left: Left, last: Step) {
   require steps.size <= Size.max_items()
-  require is_split(steps, chains, others, rests, last)
+  require comes_before(left, last, steps, chains)
   claim every order: List<Step> {
-    if is_ending(order, others, rests, last) {
+    if is_ending(order, left.steps, left.chains, last) {
       is_permutation(order, steps) and keeps_chains(order, chains) and runs_last(order, last.name)
     }
   } by {
-    is_split_alike(order, steps, chains, others, rests, last)
+    endings_are_alike(order, steps, chains, left, last)
   }
 
   claim every amount: Int {
-    if is_floor(amount, others, rests, none) {
-      is_floor(max(amount, needed_for(last, others)), steps, chains, last.name)
+    if is_floor(amount, left.steps, left.chains, none) {
+      is_floor(max(amount, needed_for(last, left.steps)), steps, chains, last.name)
     }
   } by {
-    floor_carries_over(amount, steps, chains, others, rests, last)
+    floor_carries_over(amount, steps, chains, left, last)
   }
 
   claim every order: List<Step> {
-    if is_ending(order, others, rests, last) and needed_for(last, others) <= Int.max_value() {
+    if is_ending(order, left.steps, left.chains, last)
+        and needed_for(last, left.steps) <= Int.max_value() {
       needs_least(order, steps, chains, last.name)
-        == ends_best(order[..others.size], others, rests, last)
+        == ends_best(order[..left.steps.size], left.steps, left.chains, last)
     }
   } by {
-    spec front = order[..others.size]
+    spec front = order[..left.steps.size]
     prove order == front + [last]
-    if needs_least(front, others, rests, none) {
-      least_carries_over(front, steps, chains, others, rests, last)
-    } else if is_enough(front, needed_for(last, others)) {
-      adds_its_need(front, others, last)
-      floor_carries_over(0, steps, chains, others, rests, last)
+    if needs_least(front, left.steps, left.chains, none) {
+      least_carries_over(front, steps, chains, left, last)
+    } else if is_enough(front, needed_for(last, left.steps)) {
+      adds_its_need(front, left.steps, last)
+      floor_carries_over(0, steps, chains, left, last)
     } else if needs_least(order, steps, chains, last.name) {
-      least_carries_back(front, steps, chains, others, rests, last)
+      least_carries_back(front, steps, chains, left, last)
     }
   }
 
-  claim if chains_only_branch(steps, chains) { chains_only_branch(others, rests) }
-  claim if chains_join(others, rests) { chains_join(steps, chains) }
-  claim if best_orders_fit(steps, chains, last.name) { best_endings_fit(others, rests, last) } by {
-    best_orders_still_fit(steps, chains, others, rests, last)
+  claim if best_orders_fit(steps, chains, last.name) {
+    best_endings_fit(left.steps, left.chains, last)
+  } by {
+    best_orders_still_fit(steps, chains, left, last)
   }
 
   claim if keeps_chains(steps, chains) and runs_last(steps, last.name) {
-    steps == others + [last] and keeps_chains(others, rests)
+    steps == left.steps + [last] and keeps_chains(left.steps, left.chains)
   } by {
-    is_split_alike(steps, steps, chains, others, rests, last)
-    prove steps == steps[..others.size] + [last]
+    endings_are_alike(steps, steps, chains, left, last)
+    prove steps == steps[..left.steps.size] + [last]
   }
-
-  no_join_is_added(steps, chains, others, rests, last)
 }

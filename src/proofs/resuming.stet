@@ -1,10 +1,9 @@
 // The proof that the rest of an order is still good, once its first steps have run.
 
-import ../links {
-  can_run_before, chains_join, has_name, keeps_chains, names_are_valid, share_a_follower,
-}
-import ../progress { are_known, has_an_order, is_real_progress, is_too_soon, steps_left }
-import ../stock { Step, fits_in_ints, is_enough, level_after, levels_fit, runs_before }
+import ../leaving { steps_left }
+import ../links { has_an_order, has_name, keeps_chains, names_are_valid }
+import ../progress { is_real_progress, is_too_soon }
+import ../stock { Step, fits_in_ints, is_enough, level_after, levels_fit }
 
 pub proof fn rest_still_runs(order: [Step], count: Int, space: Int, level: Int) {
   require 0 < count <= order.size, is_enough(order, space), levels_fit(order, space)
@@ -48,60 +47,4 @@ pub proof fn none_ran_too_soon(
   if is_too_soon(name, waits_for, chains, now_done) {
     prove has_name(order[count..], waits_for) and not has_name(order[count..], name)
   }
-}
-
-// Steps that are left only join if they did before, since any order of them can follow those done.
-pub proof fn no_join_appears(steps: [Step], chains: [List<Text>], done: [Text]) {
-  spec left = steps_left(steps, done)
-
-  require steps.size <= Size.max_items(), is_real_progress(steps, chains, done)
-
-  claim if chains_join(left, chains) { chains_join(steps, chains) }
-
-  prove every a in left {
-    every b in left {
-      if share_a_follower(left, chains, a.name, b.name) {
-        share_a_follower(steps, chains, a.name, b.name)
-      }
-    }
-  }
-
-  prove every whole: List<Step> {
-    every rest: List<Step> {
-      every a: Text {
-        every b: Text {
-          if is_permutation(whole, steps)
-              and keeps_chains(whole, chains)
-              and is_permutation(rest, left)
-              and keeps_chains(rest, chains)
-              and runs_before(rest, a, b) {
-            can_run_before(steps, chains, a, b)
-          }
-        }
-      }
-    }
-  } by {
-    spec ran = whole.filter(step => done.has(step.name))
-    follows_done(rest, whole, steps, chains, done)
-    prove runs_before(ran + rest, a, b)
-  }
-}
-
-proof fn follows_done(
-  rest: [Step],
-  whole: [Step],
-  steps: [Step],
-  chains: [List<Text>],
-  done: [Text],
-) {
-  spec ran = whole.filter(step => done.has(step.name))
-
-  require is_real_progress(steps, chains, done)
-  require is_permutation(whole, steps), keeps_chains(whole, chains)
-  require is_permutation(rest, steps_left(steps, done)), keeps_chains(rest, chains)
-
-  claim is_permutation(ran + rest, steps) and keeps_chains(ran + rest, chains)
-
-  prove keeps_chains(ran, chains)
-  prove every step in rest { not done.has(step.name) }
 }

@@ -3,7 +3,7 @@ import ./samples { named }
 test "done steps are cut from the steps and from every chain, and may be given twice" {
   chains: List<List<Text>> = [["a", "b", "c"], ["a"], [], ["b", "d", "c"]]
   expect left_after(named(["d", "c", "b", "a"]), chains, ["b", "a", "b"])
-    == Left { steps: named(["d", "c"]), chains: [["d", "c"]] }
+    == (Left { steps: named(["d", "c"]), chains: [["d", "c"]] }, none)
 }
 
 test "a done step is refused with the step just before it, in whichever chain that is" {
@@ -27,17 +27,14 @@ test "a bad name is reported before a cycle, and a cycle before a step that's do
 
 test "the last step is taken out of the steps, and off the end of each chain" {
   chains: List<List<Text>> = [["a", "b", "d", "c"], ["c"], ["b", "c"], ["b", "d"]]
-  expect left_after(named(["d", "c", "b", "a"]), chains, ["a"], "c") == Left {
-    steps: named(["d", "b"]),
-    chains: [["b", "d"], ["b"], ["b", "d"]],
-    last: named(["c"])[0],
-  }
+  expect left_after(named(["d", "c", "b", "a"]), chains, ["a"], "c")
+    == (Left { steps: named(["d", "b"]), chains: [["b", "d"], ["b"], ["b", "d"]] }, named(["c"])[0])
 }
 
 test "a last step that's done waits for the first step in the list that isn't" {
   steps = named(["a", "b", "c", "d"])
   expect left_after(steps, [["c", "d"]], ["d", "a"], "d") fails :done_too_soon("d", "b")
-  expect left_after(steps, [], ["d", "c", "b", "a"], "d") == Left { steps: [], chains: [] }
+  expect left_after(steps, [], ["d", "c", "b", "a"], "d") == (Left { steps: [], chains: [] }, none)
 }
 
 test "a chain that goes on after the last step is refused, even among done steps" {
