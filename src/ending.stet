@@ -7,12 +7,12 @@ import ./floor { is_floor }
 import ./last_step { comes_before }
 import ./leaving { Left }
 import ./links { chains_join, chains_only_branch, has_an_order, keeps_chains, names_are_valid }
-import ./ordering { Quick, best_orders_fit, needs_least }
+import ./ordering { Choice, Quick, best_orders_fit, needs_least }
 import ./outlook { Outlook }
 import ./problem { Problem }
 import ./proofs/naming
 import ./report { Plan }
-import ./stock { Step, demand_of, fits_in_ints, is_enough, level_after, runs_last }
+import ./stock { Step, demand_of, fits_in_ints, is_enough, level_after, needs_no_more, runs_last }
 
 // Plans the other steps and their chains, and then runs the last.
 pub fn plan(others: [Step], chains: [List<Text>], last: Step) -> Plan fails Problem {
@@ -77,47 +77,10 @@ pub fn plan(others: [Step], chains: [List<Text>], last: Step) -> Plan fails Prob
   claim terminates
 
   choice = ordering.choose(others, chains)
-  proof last_adds_its_need(others, last)
   others_need = report.reserve_of(choice.order())
   var whole = measure_whole(choice.order(), others, chains, last)
-
-  // The whole needs what the others' order does, or what the last step does. That order is the
-  // chosen one, or else a quick one that needs more.
-  spec front = whole.order[..others.size]
-  prove whole.order == front + [last]
-  proof adds_its_need(front, others, last)
-  prove whole.reserve == needed_for(last, others) or not is_enough(front, whole.reserve - 1)
-  prove is_enough(front, needed_for(last, others)) == (whole.reserve == needed_for(last, others))
-  prove Quick.of(others, chains) returns _
-  proof if Quick.of(others, chains) returns quick {
-    prove front == choice.order() or front == quick.order
-    prove is_permutation(quick.order, others)
-    prove choice.order() == quick.order
-      or (choice.is_known_smallest and not is_enough(quick.order, others_need))
-    prove if not chains_join(others, chains) { choice.order() == quick.order }
-    adds_its_need(quick.order, others, last)
-    prove every reserve: Int {
-      if is_enough(quick.order, reserve) { is_enough(front, reserve) }
-    }
-  }
-
-  prove front == choice.order() or (choice.is_known_smallest and not is_enough(front, others_need))
-  prove is_enough(choice.order(), whole.reserve) and others_need <= whole.reserve
-  prove front == choice.order() or not needs_least(front, others, chains, none)
-  prove if not chains_join(others, chains) { needs_least(front, others, chains, none) }
-  proof if chains_only_branch(others, chains) { naming.branches_never_join(others, chains) }
-  prove if whole.reserve != needed_for(last, others) and choice.is_known_smallest {
-    (whole.reserve == others_need) == needs_least(front, others, chains, none)
-  }
-
-  prove every reserve: Int {
-    if keeps_chains(others, chains) and fits_in_ints(others) and is_enough(others, reserve) {
-      is_enough(front, reserve)
-    }
-  }
-
-  proof adds_its_need(others, others, last)
-
+  proof ends_as_well_as_quick(whole, choice.order(), choice.quick, others, chains, last)
+  proof reserve_shows_if_best(whole, choice, others_need, others, chains, last)
   whole.is_known_smallest = whole.reserve == reserve_for(last, others)
     or (choice.is_known_smallest and whole.reserve == others_need)
   whole
@@ -169,43 +132,17 @@ pub fn outlook(others: [Step], chains: [List<Text>], last: Step) -> Outlook fail
   claim never panics
   claim terminates
 
-  proof last_adds_its_need(others, last)
+  proof plan_ends_no_better(others, chains, last)
   before = Outlook.of(others, chains)
   var whole = measure_whole(before.plan.order, others, chains, last)
-  proof if plan(others, chains, last) returns planned
-      and ordering.choose(others, chains) returns choice
-      and Quick.of(others, chains) returns quick {
-    // `assess` only searches further where `plan` had the quick order.
-    if before.plan.order != choice.order() {
-      prove choice.order() == quick.order
-      prove planned.order == quick.order + [last]
-      prove is_enough(quick.order, planned.reserve)
-      prove is_enough(before.plan.order, planned.reserve)
-    }
-  }
-
-  spec front = whole.order[..others.size]
-  prove whole.order == front + [last]
-  proof adds_its_need(front, others, last)
-  proof adds_its_need(others, others, last)
   prove Quick.of(others, chains) returns _
   proof if Quick.of(others, chains) returns quick {
-    prove front == before.plan.order or front == quick.order
-
-    // Either way it needs no more than the quick order, which is the best unless chains join.
-    prove every reserve: Int {
-      if is_enough(quick.order, reserve) { is_enough(front, reserve) }
-    }
-
-    if not chains_join(others, chains) {
-      prove is_enough(front, before.floor)
-      prove is_enough(front, max(before.floor, needed_for(last, others)))
-    }
+    ends_as_well_as_quick(whole, before.plan.order, quick, others, chains, last)
   }
 
-  least = Int(max(i128(before.floor), reserve_for(last, others)))
-  whole.is_known_smallest = whole.reserve == least
-  Outlook { plan: whole, floor: least }
+  floor = Int(max(i128(before.floor), reserve_for(last, others)))
+  whole.is_known_smallest = whole.reserve == floor
+  Outlook { plan: whole, floor }
 }
 
 // Reports on this order of the others, followed by the last step. That step can raise the reserve
@@ -218,11 +155,6 @@ fn measure_whole(order: [Step], others: [Step], chains: [List<Text>], last: Step
     keeps_chains(order, chains)
   claim if succeeds {
     result.is_accurate() and is_ending(result.order, others, chains, last)
-  }
-
-  claim if succeeds {
-    result.reserve >= needed_for(last, others)
-      and is_enough(result.order[..others.size], result.reserve)
   }
 
   claim if fails { fails :too_large }

@@ -15,7 +15,9 @@ import ./proofs/naming
 import ./report
 import ./schedule { is_complete }
 import ./search { is_lower_bound, runs_from }
-import ./stock { Step, fits_in_ints, is_enough, keeps_ties, puts_helpful_first, runs_last }
+import ./stock {
+  Step, fits_in_ints, is_enough, keeps_ties, needs_no_more, puts_helpful_first, runs_last,
+}
 
 // An order that's found without a search.
 pub data Quick {
@@ -61,8 +63,12 @@ pub fn choose(steps: [Step], chains: [List<Text>], check: JoinCheck = :before_a_
   claim if Quick.of(steps, chains) returns quick { succeeds and identical(result.quick, quick) }
 
   claim if Quick.of(steps, chains) fails problem { fails same and same == problem }
+  claim if succeeds { Quick.of(steps, chains) returns _ }
   claim if succeeds and result.better is some(order) {
-    steps.size <= 20 and result.is_known_smallest and report.improves_on(order, result.quick.order)
+    steps.size <= 20
+      and result.is_known_smallest
+      and fits_in_ints(order)
+      and not needs_no_more(result.quick.order, order)
   }
 
   claim never panics

@@ -22,6 +22,13 @@ pub spec fn is_enough(order: [Step], reserve: Int) -> Bool {
   reserve >= 0 and every at in 0..order.size { order[at].fits(level_after(order[..at], reserve)) }
 }
 
+// Whether any reserve that's enough for `other` is enough for `order`.
+pub spec fn needs_no_more(order: [Step], other: [Step]) -> Bool {
+  every reserve: Int {
+    if is_enough(other, reserve) { is_enough(order, reserve) }
+  }
+}
+
 // Whether some Int is enough of a reserve for this order, and leaves no level too large for an Int.
 // If any is, then so is the least that's enough.
 pub spec fn fits_in_ints(order: [Step]) -> Bool {

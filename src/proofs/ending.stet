@@ -16,21 +16,118 @@ proof fn adds_its_need(front: [Step], others: [Step], last: Step) {
   claim if fits_in_ints(front + [last]) { fits_in_ints(front) }
 }
 
-// The same, for all of the others' orders at once.
-proof fn last_adds_its_need(others: [Step], last: Step) {
-  claim every front: List<Step> {
-    every reserve: Int {
-      if is_permutation(front, others) {
-        is_enough(front + [last], reserve)
-          == (is_enough(front, reserve) and reserve >= needed_for(last, others))
-      }
+// Whether the others have a searched order or fall back on the quick one, the whole has all the
+// merits of the quick one.
+proof fn ends_as_well_as_quick(
+  whole: Plan,
+  searched: [Step],
+  quick: Quick,
+  others: [Step],
+  chains: [List<Text>],
+  last: Step,
+) {
+  spec front = whole.order[..others.size]
+
+  require others.size <= Size.max_items()
+  require Quick.of(others, chains) returns found and identical(found, quick)
+  require is_permutation(searched, others), keeps_chains(searched, chains)
+  require needs_no_more(searched, quick.order)
+  require whole.is_accurate(), fits_in_ints(whole.order)
+  require whole.order == first_to_fit(searched, quick.order, last)
+
+  claim (front == searched or front == quick.order) and fits_in_ints(front)
+  claim needed_for(last, others) <= whole.reserve and is_enough(front, whole.reserve)
+  claim whole.reserve == needed_for(last, others) or not is_enough(front, whole.reserve - 1)
+  claim if not chains_join(others, chains) { needs_least(front, others, chains, none) }
+  claim every reserve: Int {
+    if not chains_join(others, chains) and is_enough(searched, reserve) {
+      whole.reserve <= max(reserve, needed_for(last, others))
     }
   }
 
-  claim every front: List<Step> {
-    if is_permutation(front, others) and fits_in_ints(front + [last]) { fits_in_ints(front) }
+  claim every reserve: Int {
+    if is_enough(quick.order + [last], reserve) { whole.reserve <= reserve }
+  }
+
+  claim every reserve: Int {
+    if keeps_chains(others, chains)
+        and fits_in_ints(others + [last])
+        and is_enough(others + [last], reserve) {
+      whole.reserve <= reserve
+    }
+  }
+
+  prove front == searched or front == quick.order
+  prove whole.order == front + [last]
+  prove needs_no_more(front, quick.order)
+  adds_its_need(front, others, last)
+  adds_its_need(quick.order, others, last)
+  adds_its_need(others, others, last)
+  prove every reserve: Int {
+    if not chains_join(others, chains) and is_enough(searched, reserve) {
+      whole.reserve <= max(reserve, needed_for(last, others))
+    }
   } by {
-    adds_its_need(front, others, last)
+    prove is_enough(front, reserve)
+    prove is_enough(front, max(reserve, needed_for(last, others)))
+  }
+}
+
+// `plan` can tell from the reserve whether the others still have a best order, since it only falls
+// back on the quick one where a search had found one that needs less.
+proof fn reserve_shows_if_best(
+  whole: Plan,
+  choice: Choice,
+  others_need: i128,
+  others: [Step],
+  chains: [List<Text>],
+  last: Step,
+) {
+  spec front = whole.order[..others.size]
+
+  require others.size <= Size.max_items()
+  require ordering.choose(others, chains) returns chosen and identical(chosen, choice)
+  require is_enough(choice.order(), others_need), not is_enough(choice.order(), others_need - 1)
+  require whole.is_accurate(), fits_in_ints(whole.order)
+  require whole.order == first_to_fit(choice.order(), choice.quick.order, last)
+
+  claim is_enough(front, needed_for(last, others)) == (whole.reserve == needed_for(last, others))
+  claim if whole.reserve != needed_for(last, others) and choice.is_known_smallest {
+    (whole.reserve == others_need) == needs_least(front, others, chains, none)
+  }
+
+  claim if not choice.is_known_smallest { front == choice.order() }
+  claim if chains_only_branch(others, chains) { needs_least(front, others, chains, none) }
+
+  ends_as_well_as_quick(whole, choice.order(), choice.quick, others, chains, last)
+  if chains_only_branch(others, chains) { naming.branches_never_join(others, chains) }
+  prove front == choice.order() or not needs_no_more(front, choice.order())
+  prove every level: Int {
+    if is_enough(choice.order(), level) { others_need <= level }
+  }
+
+  prove front == choice.order() or (choice.is_known_smallest and not is_enough(front, others_need))
+  prove is_enough(choice.order(), whole.reserve) and others_need <= whole.reserve
+  prove front == choice.order() or not needs_least(front, others, chains, none)
+}
+
+// `assess` only searches further where `plan` has the quick order.
+proof fn plan_ends_no_better(others: [Step], chains: [List<Text>], last: Step) {
+  require others.size <= Size.max_items()
+  claim if plan(others, chains, last) succeeds and ordering.choose(others, chains) returns choice {
+    fits_in_ints(choice.order())
+  }
+
+  claim if Outlook.of(others, chains) returns before
+      and plan(others, chains, last) returns planned
+      and Quick.of(others, chains) returns quick {
+    planned.order == quick.order + [last]
+      or planned.order == first_to_fit(before.plan.order, quick.order, last)
+  }
+
+  if ordering.choose(others, chains) returns choice {
+    adds_its_need(choice.order(), others, last)
+    adds_its_need(choice.quick.order, others, last)
   }
 }
 
