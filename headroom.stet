@@ -1,21 +1,24 @@
 // Orders steps that take from one stock and give back to it, so that they need as small a starting
 // reserve as possible.
+//
+// The claims here are promises about a caller's own steps and chains. src/proofs/answers.stet has
+// those that say just which order is returned, and so when its amounts are too large.
 
 pub module
 
-import ./src/ending { first_to_fit, needed_for }
+import ./src/ending
 import ./src/floor { is_floor }
 import ./src/input
 import ./src/last_step { can_be_last }
-import ./src/leaving { Left, steps_left }
+import ./src/leaving { steps_left }
 import ./src/links {
   any_links, are_known, chains_join, chains_only_branch, has_an_order, has_name, is_cycle, is_known,
   is_repeated, is_unknown, keeps_chains, names_are_valid,
 }
-import ./src/ordering { Quick, best_orders_fit, needs_least }
-import ./src/outlook { Outlook }
+import ./src/ordering { best_orders_fit, needs_least }
 import ./src/problem
 import ./src/progress { is_real_progress, is_too_soon }
+import ./src/proofs/answers
 import ./src/proofs/resuming
 import ./src/report
 import ./src/stock {
@@ -38,14 +41,25 @@ pub data Assessment {
   verdict: Verdict,
 }
 
+// Reports on the steps in the order that they're given, without moving any.
+pub fn measure(order: [Step]) -> Plan fails Problem {
+  claim if succeeds { result.order == order and result.is_accurate() }
+  claim if succeeds { not result.is_known_smallest }
+  claim if fits_in_ints(order) { succeeds } else { fails :too_large }
+  claim never panics
+  claim terminates
+
+  report.measure(order)
+}
+
 // Orders the steps so that they need a small reserve, and reports on that order. Each chain is the
 // names of some steps that have to run in that order, though other steps may run between them.
 // The plan says whether its reserve is known to be the smallest, and README.md says when it is.
 // `last` names a step that has to end the order.
 pub fn plan(steps: [Step], chains: [List<Text>] = [], last: Str? = none) -> Plan fails Problem {
-  spec others = if last is none { steps.size } else { steps.size - 1 }
+  spec before_last = steps.filter(step => step.name != last)
 
-  // Each step runs once, and each chain keeps its order.
+  // The order: each step runs once, and each chain keeps its order.
   claim if succeeds {
     is_permutation(result.order, steps) and keeps_chains(result.order, chains)
   }
@@ -55,7 +69,11 @@ pub fn plan(steps: [Step], chains: [List<Text>] = [], last: Str? = none) -> Plan
     result.order.last() is some(step) and step.name == name and runs_last(result.order, last)
   }
 
-  // The reserve is just enough for the order, and the levels and the tightest step are right.
+  // With no chains, helpful steps go first, and equally good steps stay in the order given.
+  claim if succeeds and chains.is_empty() and last is none { puts_helpful_first(result.order) }
+  claim if succeeds and chains.is_empty() and last is none { keeps_ties(result.order, steps) }
+
+  // The reserve: it's just enough for the order, and the levels and the tightest step are right.
   claim if succeeds { result.is_accurate() }
 
   // With no chains, no other order needs a smaller reserve. Here and below, only orders that end
@@ -88,30 +106,8 @@ pub fn plan(steps: [Step], chains: [List<Text>] = [], last: Str? = none) -> Plan
 
   // With at most 20 steps besides the last, that's so even if they join, unless a best order is too
   // large for Ints.
-  claim if others <= 20 and best_orders_fit(steps, chains, last) {
+  claim if before_last.size <= 20 and best_orders_fit(steps, chains, last) {
     if succeeds { needs_least(result.order, steps, chains, last) } else { never fails :too_large }
-  }
-
-  // A plan that says its reserve is the smallest is right.
-  claim if succeeds and result.is_known_smallest { needs_least(result.order, steps, chains, last) }
-
-  // It says so whenever that's true of at most 20 steps, and at any size if the chains only branch.
-  claim if succeeds and others <= 20 and needs_least(result.order, steps, chains, last) {
-    result.is_known_smallest
-  }
-
-  claim if succeeds and chains_only_branch(steps, chains) { result.is_known_smallest }
-
-  // Searching does no harm. It gets no input refused, and the order that's found without it only
-  // gives way to one of at most 20 steps that needs less, and the least of all.
-  claim if last is none and Quick.of(steps, chains) returns quick {
-    if fits_in_ints(quick.order) { succeeds }
-  }
-
-  claim if last is none and Quick.of(steps, chains) returns quick {
-    if succeeds and result.order != quick.order {
-      steps.size <= 20 and result.is_known_smallest and not is_enough(quick.order, result.reserve)
-    }
   }
 
   // At any size, planning never makes things worse than running the steps as given.
@@ -125,11 +121,17 @@ pub fn plan(steps: [Step], chains: [List<Text>] = [], last: Str? = none) -> Plan
     }
   }
 
-  // With no chains, helpful steps go first, and equally good steps stay in the order given.
-  claim if succeeds and chains.is_empty() and last is none { puts_helpful_first(result.order) }
-  claim if succeeds and chains.is_empty() and last is none { keeps_ties(result.order, steps) }
+  // Knowing that it's the smallest: a plan that says so is right.
+  claim if succeeds and result.is_known_smallest { needs_least(result.order, steps, chains, last) }
 
-  // Names are refused exactly when one is repeated or unknown, and the problem has that name.
+  // It says so whenever that's true of at most 20 steps, and at any size if the chains only branch.
+  claim if succeeds and before_last.size <= 20 and needs_least(result.order, steps, chains, last) {
+    result.is_known_smallest
+  }
+
+  claim if succeeds and chains_only_branch(steps, chains) { result.is_known_smallest }
+
+  // Refusals: names are refused exactly when one is repeated or unknown, and the problem has it.
   claim (fails :duplicate_name(_) or fails :unknown_step(_))
     == not (names_are_valid(steps, chains) and is_known(last, steps))
   claim if fails :duplicate_name(name) { is_repeated(steps, name) }
@@ -146,68 +148,20 @@ pub fn plan(steps: [Step], chains: [List<Text>] = [], last: Str? = none) -> Plan
   // A step is only refused as the last if a chain has another just after it.
   claim if fails :cannot_be_last(name, next) { name == last and any_links(chains, name, next) }
 
-  // Amounts are refused exactly when the reserve or a level of the chosen order doesn't fit.
-  claim if last is none and ordering.choose(steps, chains) returns choice {
-    if fits_in_ints(choice.order()) {
-      succeeds and result.order == choice.order()
-    } else {
-      fails :too_large
-    }
-  }
-
-  claim if fails :too_large and last is none { ordering.choose(steps, chains) succeeds }
-  claim if succeeds and last is none {
-    ordering.choose(steps, chains) returns choice
-      and result.is_known_smallest == choice.is_known_smallest
-  }
-
-  // With a last step, the others have the order that's chosen for them alone. Only if the whole is
-  // then too large for Ints do they have their quick order, and only if that is too is it refused.
-  claim if last is some(name) and input.split(steps, chains, name) returns (left, step) {
-    if ordering.choose(left.steps, left.chains) returns choice
-        and Quick.of(left.steps, left.chains) returns quick {
-      if fits_in_ints(first_to_fit(choice.order(), quick.order, step)) {
-        succeeds and result.order == first_to_fit(choice.order(), quick.order, step)
-      } else {
-        fails :too_large
-      }
-    }
-  }
-
-  // So searching still does no harm. It gets no input refused, and makes no plan need more.
-  claim if last is some(name) and input.split(steps, chains, name) returns (left, step) {
-    if Quick.of(left.steps, left.chains) returns quick {
-      (if fits_in_ints(quick.order + [step]) { succeeds }) and every reserve: Int {
-        if succeeds and is_enough(quick.order + [step], reserve) { result.reserve <= reserve }
-      }
-    }
-  }
-
-  claim if fails :too_large and last is some(name) { input.split(steps, chains, name) succeeds }
-
-  // It then says that it's the smallest if the last step has nothing to spare, or if the others'
-  // plan would say so, and no more is needed than for that.
-  claim if last is some(name) and input.split(steps, chains, name) returns (left, step) {
-    if succeeds and ordering.choose(left.steps, left.chains) returns choice {
-      result.is_known_smallest
-        == (result.reserve == needed_for(step, left.steps)
-          or (choice.is_known_smallest and result.reserve == report.reserve_of(choice.order())))
-    }
-  }
-
   claim never fails :done_too_soon(_, _)
-
   claim never panics
   claim terminates
 
   if last is some(name) {
     (left, step) = input.split(steps, chains, name)
+    prove left.steps == before_last
     proof ending.carries_over(steps, chains, left, step)
     proof leaving.chains_are_alike(left, [name], steps, chains)
     proof leaving.adds_no_join([name], steps, chains)
     return ending.plan(left.steps, left.chains, step)
   }
 
+  prove before_last == steps
   choice = ordering.choose(steps, chains)
   Plan { ..report.measure(choice.order()), is_known_smallest: choice.is_known_smallest }
 }
@@ -223,9 +177,9 @@ pub fn assess(
   last: Str? = none,
 ) -> Assessment fails Problem {
   spec to_run = steps_left(steps, done)
-  spec others = to_run.filter(step => step.name != last)
+  spec before_last = to_run.filter(step => step.name != last)
 
-  // Each step that's left runs once, each chain keeps its order, and the plan's report is right.
+  // The plan: each step that's left runs once, each chain keeps its order, and the report is right.
   claim if succeeds {
     is_permutation(result.plan.order, to_run)
       and keeps_chains(result.plan.order, chains)
@@ -237,6 +191,26 @@ pub fn assess(
     runs_last(result.plan.order, last)
       and if result.plan.order.last() is some(step) { step.name == name }
   }
+
+  // The floor: no order runs below it, and the plan says that it's the smallest exactly if it's
+  // reached.
+  claim if succeeds {
+    is_floor(result.floor, to_run, chains, last)
+      and result.floor <= result.plan.reserve
+      and result.plan.is_known_smallest == (result.plan.reserve == result.floor)
+  }
+
+  // Unless the chains of the steps that are left join before any last step, I'm never left
+  // guessing.
+  claim if succeeds and not chains_join(before_last, chains) {
+    result.floor == result.plan.reserve and result.verdict is not :not_known(_)
+  }
+
+  // They never join unless my whole chains do.
+  claim if succeeds and not chains_join(steps, chains) { not chains_join(before_last, chains) }
+
+  // The verdict: it follows from the reserve, the floor and the space, and so do its amounts.
+  claim if succeeds { result.verdict.is_right(result.plan, result.floor, space) }
 
   // If I'm told that it fits, I never run short.
   claim if succeeds and result.verdict is :fits(_, _) { is_enough(result.plan.order, space) }
@@ -252,22 +226,6 @@ pub fn assess(
     }
   }
 
-  // No order runs below the floor. The plan says that it's the smallest exactly if it reaches that.
-  claim if succeeds {
-    is_floor(result.floor, to_run, chains, last)
-      and result.floor <= result.plan.reserve
-      and result.plan.is_known_smallest == (result.plan.reserve == result.floor)
-  }
-
-  // Unless the chains of the steps that are left join before any last step, I'm never left
-  // guessing.
-  claim if succeeds and not chains_join(others, chains) {
-    result.floor == result.plan.reserve and result.verdict is not :not_known(_)
-  }
-
-  // They never join unless my whole chains do.
-  claim if succeeds and not chains_join(steps, chains) { not chains_join(others, chains) }
-
   // If the steps that are left can run in my space as I've listed them, I'm told that it fits.
   claim if succeeds
       and keeps_chains(to_run, chains)
@@ -277,61 +235,7 @@ pub fn assess(
     result.verdict is :fits(_, _)
   }
 
-  // The verdict and its amounts follow from the reserve, the floor and the space.
-  claim if succeeds { result.verdict.is_right(result.plan, result.floor, space) }
-
-  // The order is `plan`'s for what's left unless it needs less, and what `plan` knows isn't lost.
-  claim if input.left_after(steps, chains, done, last) returns (left, none) {
-    if plan(left.steps, left.chains) returns planned {
-      if succeeds {
-        (result.plan.order == planned.order or result.plan.reserve < planned.reserve)
-          and if planned.is_known_smallest { result.floor == planned.reserve }
-      }
-    } else {
-      fails :too_large
-    }
-  }
-
-  // With a last step, the others have the order and the floor that they'd have alone, except that
-  // the last may raise the floor, and that they have their quick order if the whole is too large.
-  claim if input.left_after(steps, chains, done, last) returns (left, some(step)) {
-    if succeeds
-        and Outlook.of(left.steps, left.chains) returns before
-        and Quick.of(left.steps, left.chains) returns quick {
-      result.plan.order == first_to_fit(before.plan.order, quick.order, step)
-        and result.floor == max(before.floor, needed_for(step, left.steps))
-    }
-  }
-
-  // It still needs no more than `plan` would for what's left.
-  claim if input.left_after(steps, chains, done, last) returns (left, some(step)) {
-    if succeeds and ending.plan(left.steps, left.chains, step) returns planned {
-      result.plan.reserve <= planned.reserve
-    }
-  }
-
-  // The plan and the floor come from a call that isn't given the space, and the space only gets an
-  // input refused if it's enough and leaves a level too large for an Int.
-  claim if input.left_after(steps, chains, done, last) returns (left, ending_step) {
-    if outlook_for(left, ending_step) returns found {
-      if space >= found.plan.reserve and not levels_fit(found.plan.order, space) {
-        fails :too_large
-      } else {
-        succeeds and result.plan == found.plan and result.floor == found.floor
-      }
-    }
-  }
-
-  // Otherwise amounts are only refused if `plan` refuses what's left.
-  claim if fails :too_large {
-    input.left_after(steps, chains, done, last) returns (left, ending_step)
-      and (outlook_for(left, ending_step) succeeds or match ending_step {
-        some(step) => ending.plan(left.steps, left.chains, step) fails :too_large
-        none => plan(left.steps, left.chains) fails :too_large
-      })
-  }
-
-  // Bad names, cycles and steps done too soon are all refused, and each such problem is real.
+  // Refusals: bad names, cycles and steps done too soon are all refused, and each problem is real.
   claim if succeeds { is_real_progress(steps, chains, done) }
   claim if succeeds and last is some(name) { can_be_last(name, steps, chains, done) }
   claim (fails :duplicate_name(_) or fails :unknown_step(_))
@@ -356,9 +260,9 @@ pub fn assess(
   claim never panics
   claim terminates
 
-  (left, ending_step) = input.left_after(steps, chains, done, last)
-  prove left.steps == others
-  proof if ending_step is some(step) {
+  (left, last_to_run) = input.left_after(steps, chains, done, last)
+  prove left.steps == before_last
+  proof if last_to_run is some(step) {
     ending.carries_over(to_run, chains, left, step)
     leaving.chains_are_alike(left, [step.name], to_run, chains)
     input.both_are_at_ends(steps, chains, done, step.name)
@@ -366,21 +270,12 @@ pub fn assess(
   } else {
     leaving.chains_are_alike(left, done, steps, chains)
     leaving.adds_no_join(done, steps, chains)
-    plan_is_only_bettered(left.steps, left.chains)
+    prove keeps_chains(left.steps, left.chains) == keeps_chains(to_run, chains)
   }
 
-  found = outlook_for(left, ending_step)
+  found = ending.outlook_for(left, last_to_run)
   answer = Verdict.of(found.plan, found.floor, space)
   Assessment { plan: found.plan, floor: found.floor, verdict: answer }
-}
-
-fn outlook_for(left: Left, ending_step: Step?) -> Outlook fails Problem {
-  proved require names_are_valid(left.steps, left.chains), has_an_order(left.steps, left.chains)
-
-  match ending_step {
-    some(step) => ending.outlook(left.steps, left.chains, step)
-    none => Outlook.of(left.steps, left.chains)
-  }
 }
 
 // If I free what I'm told to, it fits. The levels are then the plan's own, so none is too large.
@@ -400,9 +295,8 @@ pub proof fn freeing_is_enough(
 
   if assess(steps, chains, space, done, last) returns first {
     prove levels_fit(first.plan.order, first.plan.reserve)
-    prove input.left_after(steps, chains, done, last) returns (left, ending_step)
-      and outlook_for(left, ending_step) returns found
-      and found.plan == first.plan
+    answers.space_only_gives_the_verdict(steps, chains, space, done, last)
+    answers.space_only_gives_the_verdict(steps, chains, more, done, last)
   }
 }
 
@@ -450,25 +344,4 @@ pub proof fn going_on_fits(
       )
     }
   }
-}
-
-proof fn plan_is_only_bettered(steps: [Step], chains: [List<Text>]) {
-  require steps.size <= Size.max_items()
-  claim if Outlook.of(steps, chains) returns found {
-    if plan(steps, chains) returns planned {
-      (found.plan.order == planned.order or found.plan.reserve < planned.reserve)
-        and if planned.is_known_smallest { found.floor == planned.reserve }
-    }
-  }
-}
-
-// Reports on the steps in the order that they're given, without moving any.
-pub fn measure(order: [Step]) -> Plan fails Problem {
-  claim if succeeds { result.order == order and result.is_accurate() }
-  claim if succeeds { not result.is_known_smallest }
-  claim if fits_in_ints(order) { succeeds } else { fails :too_large }
-  claim never panics
-  claim terminates
-
-  report.measure(order)
 }

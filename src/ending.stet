@@ -86,6 +86,14 @@ pub fn plan(others: [Step], chains: [List<Text>], last: Step) -> Plan fails Prob
   whole
 }
 
+// The outlook for the steps that are left, whether or not one is to run last.
+pub fn outlook_for(left: Left, last: Step?) -> Outlook fails Problem {
+  match last {
+    some(step) => outlook(left.steps, left.chains, step)
+    none => Outlook.of(left.steps, left.chains)
+  }
+}
+
 // The outlook for the other steps and their chains, once the last has run after them.
 pub fn outlook(others: [Step], chains: [List<Text>], last: Step) -> Outlook fails Problem {
   spec is_valid = names_are_valid(others, chains) and has_an_order(others, chains)
