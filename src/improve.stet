@@ -85,7 +85,18 @@ fn pull_last(edit stretch: [Size], view: View) {
   }
 
   // `sort_by` would do, but its claims are only assumed, and those of `assess` would rest on them.
-  moved = stretch.filter(step => is_pulled[step]) + stretch.filter(step => not is_pulled[step])
+  var moved = List<Size>()
+  moved.reserve(stretch.size)
+  for step in stretch {
+    if is_pulled[step] { moved.push(step) }
+  }
+
+  for step in stretch {
+    if not is_pulled[step] { moved.push(step) }
+  }
+
+  prove moved
+    == stretch.filter(step => is_pulled[step]) + stretch.filter(step => not is_pulled[step])
   prove is_permutation(moved, stretch)
   stretch.copy_from(moved)
 }
