@@ -95,7 +95,7 @@ pub fn outlook_for(left: Left, last: Step?) -> Outlook fails Problem {
 }
 
 // The outlook for the other steps and their chains, once the last has run after them.
-pub fn outlook(others: [Step], chains: [List<Text>], last: Step) -> Outlook fails Problem {
+fn outlook(others: [Step], chains: [List<Text>], last: Step) -> Outlook fails Problem {
   spec is_valid = names_are_valid(others, chains) and has_an_order(others, chains)
 
   claim if succeeds {
