@@ -13,13 +13,6 @@ readme_block() {
   ' "$package/README.md"
 }
 
-# Prints a main that has the steps of README.md's first example, and then the lines that it reads.
-with_steps() {
-  readme_block stet 1 | sed '/^  ]$/q'
-  sed 's/^./  &/'
-  echo '}'
-}
-
 # Releases src/main.stet, and checks what it prints.
 expect_released() {
   stet release
@@ -38,26 +31,30 @@ expect_released() {
   fi
 }
 
-# The first example only asks for a plan.
-readme_block stet 1 > src/main.stet
-expect_released "$(readme_block text 1)"
-
-# The second only asks whether it fits.
-readme_block stet 2 | with_steps > src/main.stet
-expect_released 'no order fits, so free 20'
-
-# The third asks again after each step.
-readme_block stet 3 | with_steps > src/main.stet
-expect_released "$(readme_block text 3)"
+# README.md's examples, just as they're shown. Each is followed by what it prints.
+for number in $(seq "$(grep -c '^```stet$' "$package/README.md")"); do
+  readme_block stet "$number" > src/main.stet
+  expect_released "$(readme_block text "$number")"
+done
 
 # This makes every call, with a last step.
-with_steps > src/main.stet << 'END'
-chains: List<List<Text>> = [["install", "remove old version"]]
-plan = headroom.plan(steps, chains, last: "remove old version")
-Console.print("planned {plan.reserve} {plan.levels}")
-found = headroom.assess(steps, chains, 900, last: "remove old version")
-if found.verdict is :fits(spare, _) { Console.print("fits with {spare}") }
-Console.print("measured {headroom.measure(steps).reserve}")
+cat > src/main.stet << 'END'
+import local/headroom { Step }
+
+fn main() {
+  steps = [
+    Step { name: "rebuild index", need: 900, change: -50 },
+    Step { name: "install", need: 500, change: -300 },
+    Step { name: "remove old version", need: 0, change: 1000 },
+  ]
+
+  chains: List<List<Text>> = [["install", "remove old version"]]
+  plan = headroom.plan(steps, chains, last: "remove old version")
+  Console.print("planned {plan.reserve} {plan.levels}")
+  found = headroom.assess(steps, chains, 900, last: "remove old version")
+  if found.verdict is :fits(spare, _) { Console.print("fits with {spare}") }
+  Console.print("measured {headroom.measure(steps).reserve}")
+}
 END
 expect_released 'planned 900 [850, 550, 1550]
 fits with 0
