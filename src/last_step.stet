@@ -45,11 +45,7 @@ internal fn set_aside(name: Str, take left: Left) -> Left {
   claim never panics
 
   left.steps.retain(step => step.name != name)
-  for index, edit chain in left.chains {
-    invariant left.chains.size == given.chains.size and every other, whole in given.chains {
-      left.chains[other] == if other < index { cut_off(name, whole) } else { whole }
-    }
-
+  for edit chain in left.chains {
     if chain.last() == name { _ = chain.pop() }
   }
 

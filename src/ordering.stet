@@ -111,7 +111,6 @@ fn best_order(steps: [Step], chains: [List<Text>], links: Links) -> List<Step> {
     }
   } by {
     naming.bound_is_a_floor(bound, steps, chains, links)
-    search.numbers_run_alike(bound, best, numbers, steps)
   }
 
   best

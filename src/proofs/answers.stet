@@ -135,8 +135,6 @@ pub proof fn assess_ends_the_others_order(
     found.plan.order == first_to_fit(before.plan.order, quick.order, step)
       and found.floor == max(before.floor, needed_for(step, left.steps))
   }
-
-  space_only_gives_the_verdict(steps, chains, space, done, last)
 }
 
 // The plan and the floor come from a call that isn't given the space, and the space only gets an

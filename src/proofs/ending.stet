@@ -69,7 +69,6 @@ proof fn ends_as_well_as_quick(
     }
   } by {
     prove is_enough(front, reserve)
-    prove is_enough(front, max(reserve, needed_for(last, others)))
   }
 }
 
@@ -125,10 +124,7 @@ proof fn plan_ends_no_better(others: [Step], chains: [List<Text>], last: Step) {
       or planned.order == first_to_fit(before.plan.order, quick.order, last)
   }
 
-  if ordering.choose(others, chains) returns choice {
-    adds_its_need(choice.order(), others, last)
-    adds_its_need(choice.quick.order, others, last)
-  }
+  if ordering.choose(others, chains) returns choice { adds_its_need(choice.order(), others, last) }
 }
 
 // The orders of all the steps that end with the last are just the others' orders, followed by it.

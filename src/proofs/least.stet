@@ -38,7 +38,6 @@ pub proof fn ranking_needs_least(
     }
   } by {
     spec other = theirs.map(number => steps[number])
-    search.numbers_run_alike(level, other, theirs, steps)
     schedule.reaches_as_far(numbers, theirs, theirs.size, links)
     if links.is_empty() {
       spec bare = forest.unfused(steps)

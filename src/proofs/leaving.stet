@@ -14,12 +14,6 @@ pub proof fn chains_are_alike(left: Left, gone: [Text], steps: [Step], chains: [
   claim chains_join(left.steps, left.chains) == chains_join(left.steps, chains)
   claim if chains_only_branch(steps, chains) { chains_only_branch(left.steps, left.chains) }
 
-  prove every order: List<Step> {
-    if is_permutation(order, left.steps) {
-      keeps_chains(order, left.chains) == keeps_chains(order, chains)
-    }
-  }
-
   prove every a in left.steps {
     every b in left.steps {
       if share_a_follower(left.steps, left.chains, a.name, b.name) {
@@ -40,9 +34,7 @@ pub proof fn still_has_an_order(left: Left, gone: [Text], steps: [Step], chains:
     }
   } by {
     spec rest = steps_left(whole, gone)
-    permutation_filter(whole, steps, step => not gone.has(step.name))
     prove is_permutation(rest, left.steps) and keeps_chains(rest, chains)
-    prove keeps_chains(rest, left.chains)
   }
 }
 
@@ -80,7 +72,6 @@ pub proof fn adds_no_join(gone: [Text], steps: [Step], chains: [List<Text>]) {
     spec front = gone_before(whole, gone, chains)
     spec back = gone_after(whole, gone, chains)
     goes_between(rest, whole, gone, steps, chains)
-    prove runs_before(front + rest, a, b)
     prove runs_before(front + rest + back, a, b)
   }
 }
@@ -102,8 +93,6 @@ proof fn goes_between(
   claim is_permutation(front + rest + back, steps) and keeps_chains(front + rest + back, chains)
 
   prove keeps_chains(front, chains)
-  prove every step in rest { not gone.has(step.name) }
-  prove keeps_chains(front + rest, chains)
 }
 
 spec fn gone_before(whole: [Step], gone: [Text], chains: [List<Text>]) -> [Step] {
