@@ -31,6 +31,15 @@ test "the last step is taken out of the steps, and off the end of each chain" {
     == (Left { steps: named(["d", "b"]), chains: [["b", "d"], ["b"], ["b", "d"]] }, named(["c"])[0])
 }
 
+test "`split` sets the last step aside, and reports a bad name, a cycle and a follower in turn" {
+  steps = named(["a", "b", "c"])
+  expect split(steps, [["a", "b", "c"], ["c"]], "c")
+    == (Left { steps: steps[..2], chains: [["a", "b"]] }, steps[2])
+  expect split(steps, [["a", "b", "a"]], "x") fails :unknown_step("x")
+  expect split(steps, [["a", "b", "a"]], "a") fails :cycle(["a", "b"])
+  expect split(steps, [["a", "b"]], "a") fails :cannot_be_last("a", "b")
+}
+
 test "a last step that's done waits for the first step in the list that isn't" {
   steps = named(["a", "b", "c", "d"])
   expect left_after(steps, [["c", "d"]], ["d", "a"], "d") fails :done_too_soon("d", "b")
