@@ -2,13 +2,13 @@
 
 import ./floor { is_floor }
 import ./improve
-import ./links { Links, chains_join, keeps_chains, names_are_valid }
+import ./links { chains_join, keeps_chains }
 import ./ordering { Quick }
 import ./problem { Problem }
 import ./proofs/naming
 import ./report { Plan }
-import ./search { is_lower_bound }
-import ./stock { Step, fits_in_ints, is_enough, runs_last }
+import ./search
+import ./stock { Step, fits_in_ints, is_enough }
 
 // The least reserve of any order that keeps the chains is from `floor` to the plan's.
 pub data Outlook { plan: Plan, floor: Int }

@@ -1,6 +1,6 @@
 // Takes the steps that are already done out of an upgrade.
 
-import ./leaving { Left, steps_left }
+import ./leaving { Left }
 import ./links { any_links, has_an_order, has_link, names_are_valid }
 import ./problem { Problem }
 import ./stock { Step }

@@ -1,7 +1,7 @@
 // Works out what a given order of steps needs.
 
 import ./problem { Problem }
-import ./stock { Step, demand_of, fits_in_ints, is_enough, level_after, levels_fit }
+import ./stock { Step, demand_of, fits_in_ints, is_enough, level_after }
 
 // An order of steps, and what happens to the stock if it starts at `reserve`.
 pub data Plan {

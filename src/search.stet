@@ -7,7 +7,7 @@ import ./block { Block }
 import ./links { Links }
 import ./schedule { is_complete, keeps_links }
 import ./step_set { StepSet, capacity, no_steps }
-import ./stock { Step, is_enough, is_numbered, level_after }
+import ./stock { Step, is_enough, is_numbered }
 
 // Each step more doubles the time and the memory.
 pub const max_steps = 20

@@ -1,4 +1,4 @@
-import headroom { Plan, Space, Step, assess, plan }
+import headroom { Plan, Space, assess, plan }
 import ./model { names, padded, step }
 import ./samples { cleanup_waits, in_turn, upgrade }
 

@@ -1,6 +1,6 @@
 // Worked cases of a step that's named to run last.
 
-import headroom { Step, assess, plan }
+import headroom { assess, plan }
 import ./model { names, padded, step }
 import ./samples { cleanup_waits, downloads, in_turn, upgrade }
 

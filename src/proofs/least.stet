@@ -14,7 +14,7 @@ import ../schedule {
 }
 import ../search { is_lower_bound, runs_from }
 import ../stock { Step, is_enough, is_numbered, level_after }
-import ./forest { Forest, gathered, held_by, is_fused }
+import ./forest { Forest, gathered, held_by }
 import ./pool { can_run, none_is_before }
 
 // Unless the links join, no order that keeps them can start with less than the best-first one.

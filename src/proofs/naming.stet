@@ -7,7 +7,7 @@ import ../joins { always_precedes, never_join }
 import ../links {
   Links, can_run_before, chains_join, chains_only_branch, keeps_chains, share_a_follower,
 }
-import ../schedule { is_best_first, is_best_next, is_complete, is_finished, keeps_links, precedes }
+import ../schedule { is_best_first, is_complete, is_finished, keeps_links, precedes }
 import ../search { is_lower_bound }
 import ../stock { Step, is_enough, is_numbered, keeps_ties, puts_helpful_first, runs_before }
 
