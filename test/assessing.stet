@@ -1,5 +1,5 @@
-// Times `assess` on 1,000 steps, on the most that it searches, and on far more. An argument gives
-// another number of steps. Each input is also tried with a last step.
+// Times `assess` on 1,000 steps, and on the most that it searches. An argument gives another number
+// of steps, as slow/assessing.sh does. Each input is also tried with a last step.
 
 import headroom { Step }
 import random
@@ -41,7 +41,7 @@ fn is_in_time(title: Str, steps: [Step], chains: [List<Text>], done: [Text], las
 
 fn main() -> u8 {
   counts: List<Size> = match Env.args() {
-    [] => [1000, 10_000, 100_000]
+    [] => [1000, 10_000]
     [given] if given.to_int() is some(number) and 0 < number <= 1 << 48 => [number]
     else => panic("the only argument is a number of steps")
   }
